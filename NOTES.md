@@ -1,0 +1,15 @@
+# Notes
+
+## Open questions about the spec
+- **Where does a count go if its whole source is masked?** The mask says that nobody is there, and the count says that somebody is. It's all reported as that source's remainder, so it's neither lost nor put in a place known to be empty.
+- **Does a target that meets sources only under the mask have data?** Its count is zero, since it does overlap a source and is known to be empty. Its average and its majority are no data, since there's nothing to weigh.
+- **May targets overlap each other?** Yes. Their common ground is divided equally among them for counts, since otherwise a unit would be given twice. For averages and majorities, each has all of it.
+- **Does a majority need more than half?** No. The category with the most area wins, and its share is reported, so a caller can ask for more.
+
+## Rules that must always hold
+1. Nobody is lost or counted twice: what a source gives to the targets, plus its remainder, is exactly its count.
+2. Each target gets its fair share of a source by area, to within one unit, and never a negative one.
+3. Zones that only touch, along a border or at a corner, exchange nothing.
+4. A target that overlaps no source has no data. It's never reported as zero.
+5. Nothing is put in a place that the mask says is empty, and such a place has no say in an average or a majority.
+6. An average is never outside the rates that it's made from.

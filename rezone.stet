@@ -1,0 +1,3 @@
+// Carries counts, rates and categories from one set of polygons to another, by area.
+
+pub module
