@@ -1,0 +1,53 @@
+// Points, segments and upright boxes in a flat plane, where y points up.
+
+pub data Point { x: F64, y: F64 }
+
+pub data Segment { start: Point, end: Point }
+
+// Positive if the point is to the left of the segment's line, and negative if it's to the right.
+// It's twice the signed area of the triangle that they make, and exactly 0 at the segment's ends.
+pub fn Segment.side(self, point: Point) -> F64 {
+  (@end.x - @start.x) * (point.y - @start.y) - (@end.y - @start.y) * (point.x - @start.x)
+}
+
+pub fn Segment.bounds(self) -> Bounds { Bounds.at(@start).union(Bounds.at(@end)) }
+
+// An upright box, which includes its edges.
+pub data Bounds { left: F64, bottom: F64, right: F64, top: F64 }
+
+pub fn Bounds.at(point: Point) -> Bounds {
+  Bounds { left: point.x, bottom: point.y, right: point.x, top: point.y }
+}
+
+pub fn Bounds.around(points: [Point]) -> Bounds {
+  require not points.is_empty()
+
+  var bounds = Bounds.at(points[0])
+  for point in points[1..] { bounds = bounds.union(Bounds.at(point)) }
+  bounds
+}
+
+pub fn Bounds.union(self, other: Bounds) -> Bounds {
+  Bounds {
+    left: min(@left, other.left),
+    bottom: min(@bottom, other.bottom),
+    right: max(@right, other.right),
+    top: max(@top, other.top),
+  }
+}
+
+// True if the boxes have any point in common, even a corner.
+pub fn Bounds.meets(self, other: Bounds) -> Bool {
+  @left <= other.right and other.left <= @right and @bottom <= other.top and other.bottom <= @top
+}
+
+// The area that a closed outline goes around, which is negative if it runs clockwise.
+pub fn signed_area(corners: [Point]) -> F64 {
+  // Measuring from a corner keeps the digits that large map coordinates would otherwise use up.
+  var twice = 0.0
+  for at in 2..corners.size {
+    twice += Segment { start: corners[0], end: corners[at - 1] }.side(corners[at])
+  }
+
+  twice / 2.0
+}

@@ -1,0 +1,101 @@
+// One closed outline, as a sum of signed triangles.
+//
+// A chain of edges is halved at its middle corner, which makes a triangle with the chain's two
+// ends, and then so is each half. Counting the clockwise triangles as negative, they add up to the
+// inside of the ring, whatever its shape. Unlike those of a fan, nearly all of them are small, so
+// few borders cross each one. The same halving serves as a search tree for the ring's edges.
+
+import ./plane { Bounds, Point, Segment, signed_area }
+
+pub type Ring {
+  // These end with the first corner again, and have the zone on their left.
+  corners: List<Point>,
+  // The box around each chain of two or more edges, at the position of its middle corner.
+  chain_bounds: List<Bounds>,
+  pub readonly bounds: Bounds,
+}
+
+pub type Role = outline | hole
+
+// The corners run counterclockwise. The sign is 1 if it adds to the zone, and -1 if it takes away.
+pub data Triangle { corners: [Point; 3], sign: F64 }
+
+// The corners may run either way. Returns none if there are too few to enclose anything.
+pub fn Ring.of(points: [Point], role: Role) -> Ring? {
+  var corners = copy points
+  corners.push(try points.first())
+  corners.dedup()
+  if corners.size < 4 { return none }
+  if (signed_area(corners) < 0.0) == (role == :outline) { corners.reverse() }
+
+  var chain_bounds = List.filled(corners.size, Bounds.at(corners[0]))
+  bounds = bound_chains(corners, edit chain_bounds)
+  Ring { corners, chain_bounds, bounds }
+}
+
+// Records the box around a chain and those around its parts, and returns the first.
+fn bound_chains(corners: [Point], edit chain_bounds: [Bounds]) -> Bounds {
+  if corners.size <= 2 { return Bounds.around(corners) }
+  middle = (corners.size - 1) / 2
+  before = bound_chains(corners[..middle + 1], edit chain_bounds[..middle + 1])
+  after = bound_chains(corners[middle..], edit chain_bounds[middle..])
+  chain_bounds[middle] = before.union(after)
+  chain_bounds[middle]
+}
+
+// Negative for a hole.
+pub fn Ring.area(self) -> F64 { signed_area(@corners) }
+
+pub fn Ring.triangles(self) -> List<Triangle> {
+  var triangles = List<Triangle>()
+  add_triangles(@corners, edit triangles)
+  triangles
+}
+
+fn add_triangles(chain: [Point], edit triangles: List<Triangle>) {
+  if chain.size <= 2 { return }
+  middle = (chain.size - 1) / 2
+  (a, b, c) = (chain[0], chain[middle], chain[chain.size - 1])
+  area = signed_area([a, b, c])
+  if area > 0.0 { triangles.push(Triangle { corners: [a, b, c], sign: 1.0 }) }
+  if area < 0.0 { triangles.push(Triangle { corners: [a, c, b], sign: -1.0 }) }
+  add_triangles(chain[..middle + 1], edit triangles)
+  add_triangles(chain[middle..], edit triangles)
+}
+
+// Adds each edge whose box meets the window.
+pub fn Ring.add_edges_near(self, window: Bounds, edit edges: List<Segment>) {
+  @add_chain_near(0, @corners.size - 1, window, edit edges)
+}
+
+fn Ring.add_chain_near(self, first: Int, last: Int, window: Bounds, edit edges: List<Segment>) {
+  middle = (first + last) / 2
+  if last - first <= 1 {
+    edge = Segment { start: @corners[first], end: @corners[last] }
+    if edge.bounds().meets(window) { edges.push(edge) }
+  } else if @chain_bounds[middle].meets(window) {
+    @add_chain_near(first, middle, window, edit edges)
+    @add_chain_near(middle, last, window, edit edges)
+  }
+}
+
+// How many times the ring goes counterclockwise around a point that isn't on it.
+pub fn Ring.winding(self, point: Point) -> Int { @crossings(0, @corners.size - 1, point) }
+
+// How often a chain crosses the ray that goes right from the point: upward, less downward.
+fn Ring.crossings(self, first: Int, last: Int, point: Point) -> Int {
+  (start, end) = (@corners[first], @corners[last])
+  rise = Int(end.y > point.y) - Int(start.y > point.y)
+  if last - first <= 1 {
+    return if F64(rise) * Segment { start, end }.side(point) > 0.0 { rise } else { 0 }
+  }
+
+  middle = (first + last) / 2
+  bounds = @chain_bounds[middle]
+  if bounds.meets(Bounds.at(point)) {
+    return @crossings(first, middle, point) + @crossings(middle, last, point)
+  }
+
+  // A chain that keeps clear of the point crosses the ray just as its two ends say.
+  if point.x < bounds.left { rise } else { 0 }
+}
