@@ -36,6 +36,13 @@ pub fn Bounds.union(self, other: Bounds) -> Bounds {
   }
 }
 
+pub fn Bounds.width(self) -> F64 { @right - @left }
+pub fn Bounds.height(self) -> F64 { @top - @bottom }
+
+pub fn Bounds.center(self) -> Point {
+  Point { x: (@left + @right) / 2.0, y: (@bottom + @top) / 2.0 }
+}
+
 // True if the boxes have any point in common, even a corner.
 pub fn Bounds.meets(self, other: Bounds) -> Bool {
   @left <= other.right and other.left <= @right and @bottom <= other.top and other.bottom <= @top

@@ -1,0 +1,51 @@
+// Finds which of many boxes meet a window, without looking at them all.
+
+import ./plane { Bounds }
+
+// A balanced binary tree, stored in order: the node for a range is at the middle of that range.
+pub type BoxTree { nodes: List<Node> }
+
+type Node { item: Size, bounds: Bounds, subtree_bounds: Bounds }
+
+pub fn BoxTree.new(boxes: [Bounds]) -> BoxTree {
+  var nodes = List.filled_by(boxes.size, item => Node {
+    item,
+    bounds: boxes[item],
+    subtree_bounds: boxes[item],
+  })
+
+  arrange(edit nodes)
+  BoxTree { nodes }
+}
+
+fn arrange(edit nodes: [Node]) {
+  if nodes.size <= 1 { return }
+  var all = nodes[0].bounds
+  for node in nodes { all = all.union(node.bounds) }
+
+  // Splitting by where the centers are keeps the halves apart even if the boxes are long strips.
+  var centers = Bounds.at(nodes[0].bounds.center())
+  for node in nodes { centers = centers.union(Bounds.at(node.bounds.center())) }
+  if centers.width() >= centers.height() {
+    nodes.sort_by(node => node.bounds.center().x)
+  } else {
+    nodes.sort_by(node => node.bounds.center().y)
+  }
+
+  middle = nodes.size / 2
+  nodes[middle].subtree_bounds = all
+  arrange(edit nodes[..middle])
+  arrange(edit nodes[middle + 1..])
+}
+
+// Calls `visit` with the position of each box that meets the window, in no particular order.
+pub fn BoxTree.each_near(self, window: Bounds, visit: fn(Size)) { search(@nodes, window, visit) }
+
+fn search(nodes: [Node], window: Bounds, visit: fn(Size)) {
+  middle = nodes.size / 2
+  node = nodes.get(middle) else return
+  if not node.subtree_bounds.meets(window) { return }
+  if node.bounds.meets(window) { visit(node.item) }
+  search(nodes[..middle], window, visit)
+  search(nodes[middle + 1..], window, visit)
+}
