@@ -2,6 +2,11 @@
 
 pub data Point { x: F64, y: F64 }
 
+// The point that's a fraction of the way to another.
+pub fn Point.toward(self, other: Point, fraction: F64) -> Point {
+  Point { x: @x + (other.x - @x) * fraction, y: @y + (other.y - @y) * fraction }
+}
+
 pub data Segment { start: Point, end: Point }
 
 // Positive if the point is to the left of the segment's line, and negative if it's to the right.
@@ -11,6 +16,8 @@ pub fn Segment.side(self, point: Point) -> F64 {
 }
 
 pub fn Segment.bounds(self) -> Bounds { Bounds.at(@start).union(Bounds.at(@end)) }
+
+pub fn Segment.reversed(self) -> Segment { Segment { start: @end, end: @start } }
 
 // An upright box, which includes its edges.
 pub data Bounds { left: F64, bottom: F64, right: F64, top: F64 }

@@ -1,0 +1,115 @@
+// Clips a convex shape along borders, into convex pieces that no border passes through.
+
+import ./plane { Bounds, Point, Segment }
+
+// With no more borders than this, looking for an even cut costs more than it saves.
+const few_borders = 6
+
+// A convex shape whose corners run counterclockwise, and the borders that pass through it.
+type Piece { corners: List<Point>, borders: List<Segment> }
+
+// Returns those of the borders that pass through a convex shape. One that only touches it doesn't.
+pub fn borders_through(corners: [Point], take borders: List<Segment>) -> List<Segment> {
+  for at, start in corners {
+    edge = Segment { start, end: corners[(at + 1) % corners.size] }
+    borders.retain(border => reaches_left_of(edge, border))
+  }
+
+  borders.retain(border => divides(border, corners))
+  borders
+}
+
+// Calls `visit` with the corners of each piece. The shape has to run counterclockwise.
+pub fn each_piece(corners: [Point], take borders: List<Segment>, visit: fn([Point])) {
+  // Each cut leaves fewer borders on either side of it, so this ends.
+  var pending: List<Piece> = [Piece { corners, borders }]
+  while pending.pop() is some(piece) {
+    if piece.borders.is_empty() {
+      visit(piece.corners)
+      continue
+    }
+
+    cut = choose_cut(piece.borders)
+    (left, right) = split(piece.corners, cut)
+    if left.size >= 3 { pending.push(piece_left_of(cut, left, piece.borders)) }
+    if right.size >= 3 {
+      pending.push(piece_left_of(cut.reversed(), right, piece.borders))
+    }
+  }
+}
+
+fn piece_left_of(cut: Segment, take corners: List<Point>, borders: [Segment]) -> Piece {
+  bounds = Bounds.around(corners)
+  inside = borders.filter(border => {
+    reaches_left_of(cut, border) and border.bounds().meets(bounds) and divides(border, corners)
+  })
+
+  Piece { corners, borders: inside }
+}
+
+fn reaches_left_of(line: Segment, border: Segment) -> Bool {
+  line.side(border.start) > 0.0 or line.side(border.end) > 0.0
+}
+
+// True if the line has corners on both sides of it.
+fn divides(line: Segment, corners: [Point]) -> Bool {
+  corners.any(corner => line.side(corner) > 0.0) and corners.any(corner => line.side(corner) < 0.0)
+}
+
+// Cutting along a border always gets rid of that one, but on a round zone it leaves all the others
+// on one side, which takes quadratic time. So an upright or level cut is made if it does better.
+fn choose_cut(borders: [Segment]) -> Segment {
+  var best = borders[borders.size / 2]
+  if borders.size <= few_borders { return best }
+
+  x = sample_median(borders, border => border.start.x)
+  y = sample_median(borders, border => border.start.y)
+  upright = Segment { start: Point { x, y: 0.0 }, end: Point { x, y: 1.0 } }
+  level = Segment { start: Point { x: 0.0, y }, end: Point { x: 1.0, y } }
+
+  var least = work_after(best, borders)
+  for cut in [upright, level] {
+    work = work_after(cut, borders)
+    if work < least { (best, least) = (cut, work) }
+  }
+
+  best
+}
+
+fn sample_median(borders: [Segment], coordinate: fn(Segment) -> F64) -> F64 {
+  var sample = [0.0; 7]
+  for at in 0..sample.size {
+    sample[at] = coordinate(borders[at * borders.size / sample.size])
+  }
+
+  sample.sort_by(value => value)
+  sample[sample.size / 2]
+}
+
+// An estimate, which is infinite if one side of the cut would keep every border.
+fn work_after(cut: Segment, borders: [Segment]) -> F64 {
+  left = borders.count(border => reaches_left_of(cut, border))
+  right = borders.count(border => reaches_left_of(cut.reversed(), border))
+  if max(left, right) == borders.size { return F64.infinity() }
+  F64(left) * F64(left) + F64(right) * F64(right)
+}
+
+// Returns the parts of a convex shape that are to the left and to the right of a line.
+fn split(corners: [Point], line: Segment) -> (List<Point>, List<Point>) {
+  var left = List<Point>(), right = List<Point>()
+  var previous = corners[corners.size - 1]
+  for corner in corners {
+    (before, side) = (line.side(previous), line.side(corner))
+    if (before < 0.0 and side > 0.0) or (before > 0.0 and side < 0.0) {
+      crossing = previous.toward(corner, before / (before - side))
+      left.push(crossing)
+      right.push(crossing)
+    }
+
+    if side >= 0.0 { left.push(corner) }
+    if side <= 0.0 { right.push(corner) }
+    previous = corner
+  }
+
+  (left, right)
+}

@@ -1,0 +1,66 @@
+import math { tau }
+import ./plane { signed_area }
+
+type Step = Int where -2 <= it <= 10
+
+fn point(x: Int, y: Int) -> Point { Point { x: F64(x), y: F64(y) } }
+
+const triangle = [point(0, 0), point(8, 0), point(0, 8)]
+
+fn pieces_of(borders: [Segment]) -> List<List<Point>> {
+  var pieces = List<List<Point>>()
+  each_piece(triangle, borders_through(triangle, borders), piece => pieces.push(piece))
+  pieces
+}
+
+test "a border through a triangle cuts it in two" {
+  pieces = pieces_of([Segment { start: point(4, -1), end: point(4, 9) }])
+  expect pieces.map(piece => signed_area(piece)) == [8.0, 24.0]
+}
+
+test "a border that only touches a triangle, or stops short of it, leaves it whole" {
+  (start, end) = each(
+    (point(8, 0), point(0, 8)),
+    (point(4, 4), point(9, 9)),
+    (point(8, -1), point(8, 1)),
+    (point(2, -2), point(2, -1)),
+  )
+
+  expect pieces_of([Segment { start, end }]).size == 1
+}
+
+test "the pieces fill the shape, and no border passes through one" (
+  ends: List<(Step, Step, Step, Step)>,
+) {
+  borders = ends.map(((x1, y1, x2, y2)) => Segment { start: point(x1, y1), end: point(x2, y2) })
+  pieces = pieces_of(borders)
+  expect pieces.sum(piece => signed_area(piece)).is_near(32.0, 1e-11)
+
+  // Points along each border are tried against the pieces, with room for rounding.
+  for border in borders.filter(border => border.start != border.end) {
+    for step in 0..=16 {
+      spot = border.start.toward(border.end, F64(step) / 16.0)
+      expect not pieces.any(piece => is_well_inside(spot, piece))
+    }
+  }
+}
+
+fn is_well_inside(spot: Point, corners: [Point]) -> Bool {
+  for at, start in corners {
+    end = corners[(at + 1) % corners.size]
+    length = (end.x - start.x).hypot(end.y - start.y)
+    if length > 1e-9 and Segment { start, end }.side(spot) < 1e-9 * length { return false }
+  }
+
+  signed_area(corners) > 1e-9
+}
+
+test "a round border is cut into a few small pieces for each of its edges" {
+  rim = List.filled_by(1001, at => {
+    angle = tau * F64(at) / 1000.0
+    Point { x: 2.0 + angle.cos(), y: 2.0 + angle.sin() }
+  })
+
+  pieces = pieces_of(List.filled_by(1000, at => Segment { start: rim[at], end: rim[at + 1] }))
+  expect pieces.size < 2000 and pieces.all(piece => piece.size < 20)
+}
