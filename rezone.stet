@@ -1,3 +1,12 @@
 // Carries counts, rates and categories from one set of polygons to another, by area.
 
 pub module
+
+import ./geometry/plane
+import ./zone
+
+// Coordinates are in a flat plane, so project longitudes and latitudes first.
+pub type Point = plane.Point
+pub type Polygon = zone.Polygon
+pub type Zone = zone.Zone
+pub type ZoneError = zone.ZoneError

@@ -50,6 +50,19 @@ pub fn Bounds.center(self) -> Point {
   Point { x: (@left + @right) / 2.0, y: (@bottom + @top) / 2.0 }
 }
 
+// Counterclockwise.
+pub fn Bounds.corners(self) -> [Point; 4] {
+  [
+    Point { x: @left, y: @bottom },
+    Point { x: @right, y: @bottom },
+    Point { x: @right, y: @top },
+    Point { x: @left, y: @top },
+  ]
+}
+
+// The size of the largest coordinate, which decides how coarsely floats are rounded in this box.
+pub fn Bounds.magnitude(self) -> F64 { max(max(-@left, @right), max(-@bottom, @top)) }
+
 // True if the boxes have any point in common, even a corner.
 pub fn Bounds.meets(self, other: Bounds) -> Bool {
   @left <= other.right and other.left <= @right and @bottom <= other.top and other.bottom <= @top
@@ -64,4 +77,15 @@ pub fn signed_area(corners: [Point]) -> F64 {
   }
 
   twice / 2.0
+}
+
+// A point inside a convex shape, which is the mean of its corners.
+pub fn inner_point(corners: [Point]) -> Point {
+  require not corners.is_empty()
+
+  first = corners[0]
+  Point {
+    x: first.x + corners.sum(corner => corner.x - first.x) / F64(corners.size),
+    y: first.y + corners.sum(corner => corner.y - first.y) / F64(corners.size),
+  }
 }

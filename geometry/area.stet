@@ -1,0 +1,31 @@
+// An area that knows how much of it could be rounding.
+//
+// Signed triangles cancel only to within rounding, and a corner that's meant to lie on a slanted
+// border is usually a hair to one side of it. Either leaves a speck of area where there's none, and
+// a speck would be enough to turn "no data" into a number.
+
+import ./plane { Bounds, Point, signed_area }
+
+// How far a border may be from where it's meant to be, as a fraction of the coordinates' size. It's
+// a few hundred roundings, which also covers coordinates that were printed to 15 digits.
+const relative_error = 1e-13
+
+pub data Area { value: F64 = 0.0, margin: F64 = 0.0 }
+
+// The area of a convex piece that was cut by lines whose coordinates reach this magnitude.
+pub fn Area.of_piece(corners: [Point], magnitude: F64) -> Area {
+  bounds = Bounds.around(corners)
+  Area {
+    value: signed_area(corners),
+    margin: relative_error * magnitude * (bounds.width() + bounds.height()),
+  }
+}
+
+// Values may cancel, but margins never do.
+pub fn Area.add(edit self, other: Area) {
+  @value += other.value
+  @margin += other.margin
+}
+
+// False if rounding could account for all of it.
+pub fn Area.is_real(self) -> Bool { @value > @margin }

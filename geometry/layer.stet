@@ -1,0 +1,71 @@
+// A set of zones, indexed so that a shape can be clipped against all of them at once.
+
+import ./area { Area }
+import ./box_tree { BoxTree }
+import ./clip
+import ./plane { Bounds, Point, Segment, inner_point }
+import ./ring { Ring }
+
+pub type Layer { members: List<Member>, tree: BoxTree }
+
+type Member { zone: Size, ring: read Ring }
+
+// How many times a zone's rings go around a place. In a sound zone that's 1 inside and 0 outside.
+pub data Winding { zone: Size, turns: Int }
+
+// Part of a clipped shape, which is wholly inside or wholly outside each zone.
+pub data Piece {
+  area: Area,
+  inner_point: Point,
+  // In the zones' order, and leaving out those with no turns.
+  windings: [Winding],
+}
+
+// Each zone is given as its rings, and is then known by its position.
+pub fn Layer.new(zones: [[Ring]]) -> Layer {
+  var members = List<Member>()
+  for zone, rings in zones {
+    for ring in rings { members.push(Member { zone, ring }) }
+  }
+
+  tree = BoxTree(members.map(member => member.ring.bounds))
+  Layer { members, tree }
+}
+
+// Clips a convex, counterclockwise shape along the zones' borders, and visits each piece.
+// `magnitude` is that of the zone that the shape belongs to.
+pub fn Layer.clip(self, shape: [Point], magnitude: F64, visit: fn(Piece)) {
+  borders = clip.borders_through(shape, @borders_near(Bounds.around(shape)))
+  var largest = magnitude
+  for border in borders { largest = max(largest, border.bounds().magnitude()) }
+
+  var windings = List<Winding>()
+  clip.each_piece(shape, borders, corners => {
+    point = inner_point(corners)
+    @find_windings(point, edit windings)
+    visit(Piece { area: Area.of_piece(corners, largest), inner_point: point, windings })
+  })
+}
+
+fn Layer.borders_near(self, window: Bounds) -> List<Segment> {
+  var borders = List<Segment>()
+  @tree.each_near(window, at => @members[at].ring.add_edges_near(window, edit borders))
+  borders
+}
+
+fn Layer.find_windings(self, point: Point, edit windings: List<Winding>) {
+  windings.clear()
+  @tree.each_near(Bounds.at(point), at => {
+    member = @members[at]
+    turns = member.ring.winding(point)
+    if turns == 0 { return }
+    place = windings.partition_point(winding => winding.zone < member.zone)
+    if windings.get(place)?.zone == member.zone {
+      windings[place].turns += turns
+    } else {
+      windings.insert(place, Winding { zone: member.zone, turns })
+    }
+  })
+
+  windings.retain(winding => winding.turns != 0)
+}

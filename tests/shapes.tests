@@ -1,0 +1,15 @@
+// Short ways to write zones in tests.
+
+import rezone { Point, Zone }
+
+pub fn points(pairs: [(F64, F64)]) -> List<Point> { pairs.map(((x, y)) => Point { x, y }) }
+
+pub fn polygon(pairs: [(F64, F64)]) -> Zone { Zone.polygon(points(pairs)) }
+
+pub fn box_corners(left: F64, bottom: F64, right: F64, top: F64) -> List<Point> {
+  points([(left, bottom), (right, bottom), (right, top), (left, top)])
+}
+
+pub fn box(left: F64, bottom: F64, right: F64, top: F64) -> Zone {
+  Zone.rectangle(Point { x: left, y: bottom }, Point { x: right, y: top })
+}

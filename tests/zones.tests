@@ -1,0 +1,54 @@
+import rezone { Point, Polygon, Zone }
+import ./shapes { box, box_corners, points, polygon }
+
+test "a zone's area is that of its parts, less their holes" {
+  shore = Polygon { outline: box_corners(0, 0, 10, 10), holes: [box_corners(2, 2, 8, 8)] }
+  island = Polygon { outline: box_corners(4, 4, 5, 5).reversed() }
+  expect Zone.of_parts([shore, island]).area() == 65.0
+  expect box(3, 2, 0, 0).area() == 6.0
+}
+
+test "parts and holes may touch" {
+  halves = [
+    Polygon { outline: box_corners(0, 0, 1, 1) },
+    Polygon { outline: box_corners(1, 0, 2, 1) },
+  ]
+  expect Zone.of_parts(halves).area() == 2.0
+
+  // The hole's first edge lies along the slanted side, as nearly as floats allow.
+  hole = points([(0.3, 0.1), (2.1, 0.7), (2.1, 0.2)])
+  expect Zone.polygon(points([(0, 0), (3, 0), (3, 1)]), [hole]).area().is_near(1.05, 1e-12)
+}
+
+test "a zone may be empty or flat" {
+  expect Zone.of_parts([]).area() == 0.0
+  expect polygon([]).area() == 0.0
+  expect polygon([(0, 0), (1, 1), (2, 2)]).area() == 0.0
+  expect box(1, 0, 1, 5).area() == 0.0
+}
+
+test "an outline that crosses itself is refused" {
+  expect polygon([(0, 0), (2, 2), (2, 0), (0, 2)]) fails :tangled(_)
+  expect Zone.polygon(box_corners(0, 0, 1, 1) + box_corners(0, 0, 1, 1)) fails :tangled(_)
+}
+
+test "overlapping parts are refused, with the place" {
+  parts = [
+    Polygon { outline: box_corners(0, 0, 2, 2) },
+    Polygon { outline: box_corners(1, 1, 3, 3) },
+  ]
+  expect Zone.of_parts(parts) fails :tangled(place) and place == Point { x: 1.5, y: 1.5 }
+}
+
+test "holes that stick out or overlap are refused" {
+  square = box_corners(0, 0, 9, 9)
+  expect Zone.polygon(square, [box_corners(8, 1, 10, 2)]) fails :tangled(_)
+  expect Zone.polygon(square, [box_corners(1, 1, 3, 3), box_corners(2, 2, 4, 4)]) fails :tangled(_)
+  expect Zone.polygon([], [square]) fails :tangled(_)
+}
+
+test "a coordinate that can't be measured is refused" {
+  bad = each(F64.nan(), F64.infinity(), -1e101)
+  expect polygon([(0, 0), (1, 0), (bad, 1)]) fails :bad_coordinate(_)
+  expect Zone.polygon(box_corners(0, 0, 9, 9), [points([(1, bad)])]) fails :bad_coordinate(_)
+}

@@ -1,0 +1,88 @@
+// A district, a grid square or a masked place: one or more polygons that have been checked.
+
+import ./geometry/layer { Layer }
+import ./geometry/plane { Bounds, Point }
+import ./geometry/ring { Ring }
+
+// Areas are sums of products of coordinates, and this keeps them far from overflowing an F64.
+const max_coordinate = 1e100
+
+// A ring may run either way, and may end with its first point or not.
+pub data Polygon { outline: List<Point>, holes: List<List<Point>> = [] }
+
+pub type Zone { internal rings: List<Ring> }
+
+pub type ZoneError =
+  | bad_coordinate(Point)
+  // The zone covers the ground at this point twice, or less than not at all. Its outline crosses
+  // itself, two of its parts or holes overlap, or a hole sticks out. Its area would be wrong.
+  | tangled(Point)
+
+ZoneError is Shown {
+  fn text(self) -> Text {
+    match self {
+      :bad_coordinate(point) =>
+        "({point.x}, {point.y}) has a coordinate that isn't a number from -1e100 to 1e100"
+      :tangled(point) => "the zone's rings cross or overlap near ({point.x}, {point.y})"
+    }
+  }
+}
+
+pub fn Zone.polygon(outline: [Point], holes: [List<Point>] = []) -> Zone fails ZoneError {
+  Zone.of_parts([Polygon { outline, holes }])
+}
+
+// The upright rectangle that has these opposite corners.
+pub fn Zone.rectangle(corner: Point, opposite: Point) -> Zone fails ZoneError {
+  Zone.polygon([
+    corner,
+    Point { x: opposite.x, y: corner.y },
+    opposite,
+    Point { x: corner.x, y: opposite.y },
+  ])
+}
+
+// A zone in several parts, such as a coast and its islands. They may touch, but not overlap.
+pub fn Zone.of_parts(parts: [Polygon]) -> Zone fails ZoneError {
+  var rings = List<Ring>()
+  for polygon in parts {
+    check_coordinates(polygon.outline)
+    if Ring.of(polygon.outline, :outline) is some(ring) { rings.push(ring) }
+    for hole in polygon.holes {
+      check_coordinates(hole)
+      if Ring.of(hole, :hole) is some(ring) { rings.push(ring) }
+    }
+  }
+
+  zone = Zone { rings }
+  if zone.find_tangle() is some(point) { fail :tangled(point) }
+  zone
+}
+
+fn check_coordinates(points: [Point]) fails ZoneError {
+  for point in points {
+    // NaN fails both comparisons.
+    is_usable = point.x.abs() <= max_coordinate and point.y.abs() <= max_coordinate
+    if not is_usable { fail :bad_coordinate(point) }
+  }
+}
+
+fn Zone.find_tangle(self) -> Point? {
+  bounds = try @bounds()
+  var tangle: Point? = none
+  Layer([@rings[..]]).clip(bounds.corners(), bounds.magnitude(), piece => {
+    if piece.area.is_real() and piece.windings.any(winding => winding.turns != 1) {
+      tangle = piece.inner_point
+    }
+  })
+
+  tangle
+}
+
+internal fn Zone.bounds(self) -> Bounds? {
+  var bounds = (try @rings.first()).bounds
+  for ring in @rings { bounds = bounds.union(ring.bounds) }
+  bounds
+}
+
+pub fn Zone.area(self) -> F64 { @rings.sum(ring => ring.area()) }
