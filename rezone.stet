@@ -3,6 +3,7 @@
 pub module
 
 import ./geometry/plane
+import ./overlaps
 import ./zone
 
 // Coordinates are in a flat plane, so project longitudes and latitudes first.
@@ -10,3 +11,7 @@ pub type Point = plane.Point
 pub type Polygon = zone.Polygon
 pub type Zone = zone.Zone
 pub type ZoneError = zone.ZoneError
+
+pub type Table = overlaps.Table
+pub type Row = overlaps.Row
+pub type Overlap = overlaps.Overlap

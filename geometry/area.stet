@@ -29,3 +29,12 @@ pub fn Area.add(edit self, other: Area) {
 
 // False if rounding could account for all of it.
 pub fn Area.is_real(self) -> Bool { @value > @margin }
+
+// The value, or exactly 0 if rounding could account for it.
+pub fn Area.real_value(self) -> F64 {
+  if @is_real() { @value } else { 0.0 }
+}
+
+pub fn Area.times(self, factor: F64) -> Area {
+  Area { value: @value * factor, margin: @margin * factor.abs() }
+}

@@ -13,3 +13,6 @@ pub fn box_corners(left: F64, bottom: F64, right: F64, top: F64) -> List<Point> 
 pub fn box(left: F64, bottom: F64, right: F64, top: F64) -> Zone {
   Zone.rectangle(Point { x: left, y: bottom }, Point { x: right, y: top })
 }
+
+// Equal, but for rounding.
+pub fn is_close(a: F64, b: F64) -> Bool { a.is_near(b, 1e-9) }

@@ -1,0 +1,69 @@
+// The sparse table of overlaps between sources and targets.
+
+import ./survey { Survey, Surveyor }
+import ./zone { Zone }
+
+// A source's weights add up to about this, which keeps all the digits of its areas. Weights are
+// whole numbers so that counts can be divided exactly.
+const full_weight = 1 << 52
+
+// It keeps no polygons, and can carry any number of figures from the sources to the targets.
+pub type Table {
+  // One for each source, in the order that they were given.
+  pub readonly rows: List<Row>,
+  pub readonly target_count: Size,
+}
+
+// Where one source's ground lies.
+pub type Row {
+  pub readonly area: F64,
+  // Only the targets that the source overlaps, in their order.
+  pub readonly overlaps: List<Overlap>,
+  // The area that's outside every target.
+  pub readonly uncovered_area: F64,
+  pub readonly uncovered_weight: Size,
+}
+
+pub type Overlap {
+  pub readonly target: Size,
+  pub readonly area: F64,
+  // The target is due `weight / row.total_weight()` of the source's count.
+  pub readonly weight: Size,
+}
+
+pub fn Table.measure(sources: [Zone], targets: [Zone]) -> Table {
+  surveyor = Surveyor(targets)
+  rows = sources.map(source => Row.of_survey(surveyor.survey(source), source.area()))
+  Table { rows, target_count: targets.size }
+}
+
+fn Row.of_survey(survey: Survey, area: F64) -> Row {
+  var found = survey.by_target.entry_list().filter(entry => entry.value.area.is_real())
+  found.sort_by_int(entry => entry.key)
+
+  uncovered_area = survey.uncovered.real_value()
+  whole = uncovered_area + found.sum(entry => entry.value.share.real_value())
+  overlaps = found.map(entry => Overlap {
+    target: entry.key,
+    area: entry.value.area.value,
+    weight: weight_of(entry.value.share.real_value(), whole),
+  })
+
+  // If no target has a claim on the source, even one with no area, then all of it is uncovered.
+  has_takers = overlaps.any(overlap => overlap.weight > 0)
+  uncovered_weight = if has_takers { weight_of(uncovered_area, whole) } else { full_weight }
+  Row { area, overlaps, uncovered_area, uncovered_weight }
+}
+
+fn weight_of(area: F64, whole: F64) -> Size {
+  if area == 0.0 { return 0 }
+  scaled = (area / whole * F64(full_weight)).round()
+  scaled.to_int(0, full_weight) else panic("a part is no larger than the sum of the parts")
+}
+
+pub fn Row.total_weight(self) -> Int {
+  @overlaps.sum(overlap => overlap.weight) + @uncovered_weight
+}
+
+// How much of the source is outside every target, from 0 to 1.
+pub fn Row.uncovered_fraction(self) -> F64 { F64(@uncovered_weight) / F64(@total_weight()) }
