@@ -17,9 +17,10 @@ pub type Table {
 // Where one source's ground lies.
 pub type Row {
   pub readonly area: F64,
+  pub readonly masked_area: F64,
   // Only the targets that the source overlaps, in their order.
   pub readonly overlaps: List<Overlap>,
-  // The area that's outside every target.
+  // The unmasked area that's outside every target.
   pub readonly uncovered_area: F64,
   pub readonly uncovered_weight: Size,
 }
@@ -27,12 +28,15 @@ pub type Row {
 pub type Overlap {
   pub readonly target: Size,
   pub readonly area: F64,
+  // Exactly 0 if the mask covers the whole overlap.
+  pub readonly unmasked_area: F64,
   // The target is due `weight / row.total_weight()` of the source's count.
   pub readonly weight: Size,
 }
 
-pub fn Table.measure(sources: [Zone], targets: [Zone]) -> Table {
-  surveyor = Surveyor(targets)
+// The mask lists places that are known to be empty. They may overlap each other.
+pub fn Table.measure(sources: [Zone], targets: [Zone], mask: [Zone] = []) -> Table {
+  surveyor = Surveyor(targets, mask)
   rows = sources.map(source => Row.of_survey(surveyor.survey(source), source.area()))
   Table { rows, target_count: targets.size }
 }
@@ -46,13 +50,14 @@ fn Row.of_survey(survey: Survey, area: F64) -> Row {
   overlaps = found.map(entry => Overlap {
     target: entry.key,
     area: entry.value.area.value,
+    unmasked_area: entry.value.unmasked.real_value(),
     weight: weight_of(entry.value.share.real_value(), whole),
   })
 
-  // If no target has a claim on the source, even one with no area, then all of it is uncovered.
+  // A source with no unmasked ground has nowhere to put its count, so that's all left over.
   has_takers = overlaps.any(overlap => overlap.weight > 0)
   uncovered_weight = if has_takers { weight_of(uncovered_area, whole) } else { full_weight }
-  Row { area, overlaps, uncovered_area, uncovered_weight }
+  Row { area, masked_area: survey.masked.real_value(), overlaps, uncovered_area, uncovered_weight }
 }
 
 fn weight_of(area: F64, whole: F64) -> Size {
@@ -65,5 +70,6 @@ pub fn Row.total_weight(self) -> Int {
   @overlaps.sum(overlap => overlap.weight) + @uncovered_weight
 }
 
-// How much of the source is outside every target, from 0 to 1.
+// How much of the source's unmasked ground is outside every target, from 0 to 1. It's 1 if the
+// source has no such ground.
 pub fn Row.uncovered_fraction(self) -> F64 { F64(@uncovered_weight) / F64(@total_weight()) }

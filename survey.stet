@@ -1,25 +1,34 @@
-// Measures what covers a source, by clipping its signed triangles along the targets' borders.
+// Measures what covers a source, by clipping its signed triangles along the borders of the targets
+// and the mask.
 
 import ./geometry/area { Area }
 import ./geometry/layer { Layer, Winding }
 import ./geometry/ring { Ring }
 import ./zone { Zone }
 
-pub type Surveyor { layer: Layer }
+// The layer has the targets first, and then the mask's zones.
+pub type Surveyor { layer: Layer, target_count: Size }
 
-pub data Survey { by_target: Map<Size, Coverage> = Map(), uncovered: Area = Area {} }
+pub data Survey {
+  by_target: Map<Size, Coverage> = Map(),
+  masked: Area = Area {},
+  // Outside both the mask and the targets.
+  uncovered: Area = Area {},
+}
 
 // What one target covers of the source.
 pub data Coverage {
   area: Area = Area {},
-  // The same, but with ground that several targets cover divided equally among them.
+  unmasked: Area = Area {},
+  // The unmasked area, with ground that several targets cover divided equally among them.
   share: Area = Area {},
 }
 
-pub fn Surveyor.new(targets: [Zone]) -> Surveyor {
+pub fn Surveyor.new(targets: [Zone], mask: [Zone]) -> Surveyor {
   var zones = List<[Ring]>()
   for target in targets { zones.push(target.rings) }
-  Surveyor { layer: Layer(zones) }
+  for zone in mask { zones.push(zone.rings) }
+  Surveyor { layer: Layer(zones), target_count: targets.size }
 }
 
 pub fn Surveyor.survey(self, source: Zone) -> Survey {
@@ -28,7 +37,9 @@ pub fn Surveyor.survey(self, source: Zone) -> Survey {
   for ring in source.rings {
     for triangle in ring.triangles() {
       @layer.clip(triangle.corners, bounds.magnitude(), piece => {
-        survey.add(piece.area.times(triangle.sign), piece.windings)
+        targets = piece.windings[..piece.windings.count(winding => winding.zone < @target_count)]
+        is_masked = targets.size < piece.windings.size
+        survey.add(piece.area.times(triangle.sign), targets, is_masked)
       })
     }
   }
@@ -36,11 +47,13 @@ pub fn Surveyor.survey(self, source: Zone) -> Survey {
   survey
 }
 
-fn Survey.add(edit self, area: Area, targets: [Winding]) {
-  if targets.is_empty() { @uncovered.add(area) }
+fn Survey.add(edit self, area: Area, targets: [Winding], is_masked: Bool) {
+  if is_masked { @masked.add(area) } else if targets.is_empty() { @uncovered.add(area) }
   for target in targets {
     edit coverage = @by_target.get_or_insert(target.zone, Coverage {})
     coverage.area.add(area)
+    if is_masked { continue }
+    coverage.unmasked.add(area)
     coverage.share.add(area.times(1.0 / F64(targets.size)))
   }
 }
