@@ -1,5 +1,7 @@
 // The sparse table of overlaps between sources and targets.
 
+part counts
+
 import ./survey { Survey, Surveyor }
 import ./zone { Zone }
 
@@ -73,3 +75,24 @@ pub fn Row.total_weight(self) -> Int {
 // How much of the source's unmasked ground is outside every target, from 0 to 1. It's 1 if the
 // source has no such ground.
 pub fn Row.uncovered_fraction(self) -> F64 { F64(@uncovered_weight) / F64(@total_weight()) }
+
+// Why a list of figures, with one for each source, was refused. Sources are numbered from 0.
+pub type FigureError =
+  | wrong_size(Size, Size)  // The number of figures, and then the number of sources.
+  | negative_count(Size)
+  | total_too_large
+
+FigureError is Shown {
+  fn text(self) -> Text {
+    match self {
+      :wrong_size(figures, sources) =>
+        "got {figures.with_noun("figure", "figures")} for {sources.with_noun("source", "sources")}"
+      :negative_count(source) => "source {source} has a negative count"
+      :total_too_large => "the counts add up to more than an Int can hold"
+    }
+  }
+}
+
+fn Table.check_size(self, figure_count: Size) fails FigureError {
+  if figure_count != @rows.size { fail :wrong_size(figure_count, @rows.size) }
+}

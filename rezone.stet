@@ -15,3 +15,8 @@ pub type ZoneError = zone.ZoneError
 pub type Table = overlaps.Table
 pub type Row = overlaps.Row
 pub type Overlap = overlaps.Overlap
+pub type FigureError = overlaps.FigureError
+
+pub type Spread = overlaps.Spread
+pub type Split = overlaps.Split
+pub type Share = overlaps.Share
