@@ -1,6 +1,6 @@
 // The sparse table of overlaps between sources and targets.
 
-part counts
+part averages, counts
 
 import ./survey { Survey, Surveyor }
 import ./zone { Zone }
@@ -76,11 +76,29 @@ pub fn Row.total_weight(self) -> Int {
 // source has no such ground.
 pub fn Row.uncovered_fraction(self) -> F64 { F64(@uncovered_weight) / F64(@total_weight()) }
 
+// The unmasked ground that a target has in one source.
+data Contribution { source: Size, area: F64 }
+
+// Lists each target's contributions, in the sources' order.
+fn Table.columns(self) -> List<List<Contribution>> {
+  var columns = List.filled(@target_count, List<Contribution>())
+  for source, row in @rows {
+    for overlap in row.overlaps {
+      if overlap.unmasked_area > 0.0 {
+        columns[overlap.target].push(Contribution { source, area: overlap.unmasked_area })
+      }
+    }
+  }
+
+  columns
+}
+
 // Why a list of figures, with one for each source, was refused. Sources are numbered from 0.
 pub type FigureError =
   | wrong_size(Size, Size)  // The number of figures, and then the number of sources.
   | negative_count(Size)
   | total_too_large
+  | not_finite(Size)
 
 FigureError is Shown {
   fn text(self) -> Text {
@@ -89,6 +107,7 @@ FigureError is Shown {
         "got {figures.with_noun("figure", "figures")} for {sources.with_noun("source", "sources")}"
       :negative_count(source) => "source {source} has a negative count"
       :total_too_large => "the counts add up to more than an Int can hold"
+      :not_finite(source) => "source {source} has a rate that isn't a finite number"
     }
   }
 }

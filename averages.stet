@@ -1,0 +1,27 @@
+// Averages rates, such as incomes or rainfall, over the targets.
+
+part of overlaps
+
+// Each target gets the mean of its sources' rates, weighted by unmasked area. A part of it that no
+// source covers doesn't count. It gets none if it has no unmasked ground in any source.
+pub fn Table.average(self, rates: [F64]) -> List<F64?> fails FigureError {
+  @check_size(rates.size)
+  if rates.find_where(rate => not rate.is_finite()) is some(source) { fail :not_finite(source) }
+
+  @columns().map(column => weighted_mean(column, rates))
+}
+
+fn weighted_mean(column: [Contribution], rates: [F64]) -> F64? {
+  var lowest = rates[(try column.first()).source], highest = lowest, mean = 0.0
+  whole = column.sum(entry => entry.area)
+  for entry in column {
+    rate = rates[entry.source]
+    (lowest, highest) = (min(lowest, rate), max(highest, rate))
+
+    // Dividing first keeps a large rate times a large area from overflowing.
+    mean += rate * (entry.area / whole)
+  }
+
+  // Only rounding can take the mean outside its rates. This lets equal rates come through exactly.
+  mean.clamp(lowest, highest)
+}
