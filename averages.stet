@@ -13,13 +13,13 @@ pub fn Table.average(self, rates: [F64]) -> List<F64?> fails FigureError {
 
 fn weighted_mean(column: [Contribution], rates: [F64]) -> F64? {
   var lowest = rates[(try column.first()).source], highest = lowest, mean = 0.0
-  whole = column.sum(entry => entry.area)
+  whole = column.sum(entry => entry.area.value)
   for entry in column {
     rate = rates[entry.source]
     (lowest, highest) = (min(lowest, rate), max(highest, rate))
 
     // Dividing first keeps a large rate times a large area from overflowing.
-    mean += rate * (entry.area / whole)
+    mean += rate * (entry.area.value / whole)
   }
 
   // Only rounding can take the mean outside its rates. This lets equal rates come through exactly.

@@ -1,7 +1,8 @@
 // The sparse table of overlaps between sources and targets.
 
-part averages, counts
+part averages, counts, majorities
 
+import ./geometry/area { Area }
 import ./survey { Survey, Surveyor }
 import ./zone { Zone }
 
@@ -34,6 +35,8 @@ pub type Overlap {
   pub readonly unmasked_area: F64,
   // The target is due `weight / row.total_weight()` of the source's count.
   pub readonly weight: Size,
+  // How much of the unmasked area could be rounding.
+  margin: F64,
 }
 
 // The mask lists places that are known to be empty. They may overlap each other.
@@ -54,6 +57,7 @@ fn Row.of_survey(survey: Survey, area: F64) -> Row {
     area: entry.value.area.value,
     unmasked_area: entry.value.unmasked.real_value(),
     weight: weight_of(entry.value.share.real_value(), whole),
+    margin: entry.value.unmasked.margin,
   })
 
   // A source with no unmasked ground has nowhere to put its count, so that's all left over.
@@ -77,7 +81,7 @@ pub fn Row.total_weight(self) -> Int {
 pub fn Row.uncovered_fraction(self) -> F64 { F64(@uncovered_weight) / F64(@total_weight()) }
 
 // The unmasked ground that a target has in one source.
-data Contribution { source: Size, area: F64 }
+data Contribution { source: Size, area: Area }
 
 // Lists each target's contributions, in the sources' order.
 fn Table.columns(self) -> List<List<Contribution>> {
@@ -85,7 +89,8 @@ fn Table.columns(self) -> List<List<Contribution>> {
   for source, row in @rows {
     for overlap in row.overlaps {
       if overlap.unmasked_area > 0.0 {
-        columns[overlap.target].push(Contribution { source, area: overlap.unmasked_area })
+        area = Area { value: overlap.unmasked_area, margin: overlap.margin }
+        columns[overlap.target].push(Contribution { source, area })
       }
     }
   }

@@ -20,3 +20,4 @@ pub type FigureError = overlaps.FigureError
 pub type Spread = overlaps.Spread
 pub type Split = overlaps.Split
 pub type Share = overlaps.Share
+pub type Majority<Category> = overlaps.Majority<Category>

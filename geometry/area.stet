@@ -38,3 +38,8 @@ pub fn Area.real_value(self) -> F64 {
 pub fn Area.times(self, factor: F64) -> Area {
   Area { value: @value * factor, margin: @margin * factor.abs() }
 }
+
+// True if rounding could account for the difference.
+pub fn Area.is_same(self, other: Area) -> Bool {
+  @value.is_near(other.value, @margin + other.margin)
+}
