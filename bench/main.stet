@@ -1,0 +1,107 @@
+// Times large and awkward maps, and checks that each is measured in full. The argument, if there is
+// one, is about how many zones or corners each map has.
+
+import math { tau }
+import random
+import rezone { Point, Table, Zone }
+
+data WrongAnswer { map: Text }
+
+// Squares that tile -1 to 1, turned by an angle.
+fn grid(side: Int, angle: F64) -> List<Zone> {
+  List.filled_by(side * side, cell => {
+    corners = [(0, 0), (1, 0), (1, 1), (0, 1)].map(((right, up)) => {
+      x = F64(cell % side + right) / F64(side) * 2.0 - 1.0
+      y = F64(cell / side + up) / F64(side) * 2.0 - 1.0
+      turned(x, y, angle)
+    })
+
+    Zone.polygon(corners)
+  })
+}
+
+fn turned(x: F64, y: F64, angle: F64) -> Point {
+  Point { x: x * angle.cos() - y * angle.sin(), y: x * angle.sin() + y * angle.cos() }
+}
+
+// An island whose shore is rough at every scale.
+fn island(corners: Int, radius: F64, seed: Int) -> Zone {
+  var rng = random.new(seed)
+  phases = List.filled_by(18, _ => rng.float() * tau)
+  Zone.polygon(List.filled_by(corners, at => {
+    angle = tau * F64(at) / F64(corners)
+    var reach = 1.0
+    for octave, phase in phases {
+      reach += 0.1 * (angle * F64(2 << octave) + phase).sin() * F64(0.6).powi(octave)
+    }
+
+    turned(radius * reach, 0.0, angle)
+  }))
+}
+
+fn disk(corners: Int) -> Zone {
+  Zone.polygon(List.filled_by(corners, at => turned(0.6, 0.0, tau * F64(at) / F64(corners))))
+}
+
+// Long, thin, slanted teeth, whose boxes all overlap.
+fn comb(teeth: Int) -> Zone {
+  var outline = List.filled_by(2 * teeth + 1, at => {
+    turned(F64(at) / F64(2 * teeth) - 0.5, if at % 2 == 0 { -0.4 } else { 0.5 }, 0.8)
+  })
+
+  outline.extend([turned(0.5, -0.5, 0.8), turned(-0.5, -0.5, 0.8)])
+  Zone.polygon(outline)
+}
+
+// A square with a lattice of ponds in it.
+fn marsh(side: Int) -> Zone {
+  ponds = List.filled_by(side * side, pond => {
+    [(0.2, 0.2), (0.8, 0.3), (0.4, 0.9)].map(((x, y)) => Point {
+      x: (F64(pond % side) + x) / F64(side) - 0.5,
+      y: (F64(pond / side) + y) / F64(side) - 0.5,
+    })
+  })
+
+  Zone.polygon(List.filled_by(4, at => turned(0.5, 0.5, tau * F64(at) / 4.0)), ponds)
+}
+
+fn time(map: Str, sources: [Zone], targets: [Zone], mask: [Zone] = []) {
+  start = Clock.monotonic()
+  table = Table.measure(sources, targets, mask)
+  measured = Clock.monotonic()
+  spread = table.spread(List.filled(sources.size, 1_000_000))
+  Console.print("{map}: measured in {measured - start}, spread in {Clock.monotonic() - measured}")
+
+  // No map here has targets that overlap each other.
+  for row in table.rows {
+    found =
+      row.overlaps.sum(overlap => overlap.unmasked_area) + row.uncovered_area + row.masked_area
+    if not found.is_near(row.area, 1e-7 * row.area) { fail WrongAnswer { map } }
+  }
+
+  placed = spread.totals.sum(total => total else 0) + spread.splits.sum(split => split.remainder)
+  if placed != 1_000_000 * sources.size { fail WrongAnswer { map } }
+}
+
+fn main() {
+  size = Env.args().first()?.to_int() else 10_000
+  side = size.isqrt()
+  start = Clock.monotonic()
+  (squares, slanted, coarse) = (grid(side, 0.0), grid(side, 0.3), grid(30, 0.3))
+  (shore, other_shore, round) = (island(size, 0.6, 1), island(size, 0.6, 2), disk(size))
+  (teeth, ponds) = (comb(size / 100), marsh(side / 2))
+  Console.print("made the zones in {Clock.monotonic() - start}")
+
+  time("grid to slanted grid", squares, slanted)
+  time("slanted grid to itself", slanted, slanted)
+  time("island to grid", [shore], squares)
+  time("grid to island", squares, [shore])
+  time("island to island", [shore], [other_shore])
+  time("island to itself", [shore], [shore])
+  time("coarse grid to disk, island masked", coarse, [round], [shore])
+  time("comb to coarse grid", [teeth], coarse)
+  time("coarse grid to comb", coarse, [teeth])
+  time("comb to itself", [teeth], [teeth])
+  time("marsh to coarse grid", [ponds], coarse)
+  time("coarse grid to marsh", coarse, [ponds])
+}
