@@ -24,14 +24,57 @@ pub data Share { target: Size, count: Int }
 // Divides each source's count in proportion to unmasked area. Each share is rounded down, and the
 // units that are left go to the shares that lost the most. The remainder counts as a share.
 pub fn Table.spread(self, counts: [Int]) -> Spread fails FigureError {
+  claim never panics
+  claim succeeds
+    == (counts.size == @rows.size
+      and counts.all(count => count >= 0)
+      and counts.sum() <= Int.max_value())
+
+  // Each source's count is all accounted for, and is divided as its row's weights say.
+  claim if succeeds {
+    result.splits.size == counts.size and every source in 0..counts.size {
+      result.splits[source].accounts_for(counts[source])
+        and result.splits[source].is_fair(@rows[source], counts[source])
+    }
+  }
+
+  // A target has data just if it overlaps a source, and its total is the sum of its shares.
+  claim if succeeds {
+    result.totals.size == @target_count and every target in 0..@target_count {
+      (result.totals[target] is not none)
+          == @rows.any(row => row.overlaps.any(overlap => overlap.target == target))
+        and (result.totals[target] else 0) == result.splits.sum(split => split.given_to(target))
+    }
+  }
+
+  // No share is negative, and nobody is put where the mask covers the whole overlap.
+  claim if succeeds {
+    every source, split in result.splits {
+      split.remainder >= 0 and every at, share in split.shares {
+        share.count >= 0 and (@rows[source].overlaps[at].unmasked_area != 0.0 or share.count == 0)
+      }
+    }
+  }
+
+  // Nobody is lost or counted twice on the whole map, either.
+  claim if succeeds {
+    result.totals.sum(total => total else 0) + result.splits.sum(split => split.remainder)
+      == counts.sum()
+  }
+
   @check_size(counts.size)
   check_counts(counts)
 
   splits = List.filled_by(counts.size, source => @rows[source].split(counts[source]))
+  prove splits.sum(split => split.given()) + splits.sum(split => split.remainder) == counts.sum()
+  prove every split in splits { split.remainder >= 0 }
   Spread { totals: add_up(splits, @target_count), splits }
 }
 
 fn check_counts(counts: [Int]) fails FigureError {
+  claim never panics
+  claim succeeds == (counts.all(count => count >= 0) and counts.sum() <= Int.max_value())
+
   var total = 0
   for source, count in counts {
     // Census files mark a missing count with a negative one, which would spoil its targets' totals.
@@ -41,6 +84,10 @@ fn check_counts(counts: [Int]) fails FigureError {
 }
 
 fn Row.split(self, count: Int) -> Split {
+  proved require count >= 0
+  claim never panics
+  claim result.accounts_for(count) and result.is_fair(self, count)
+
   var weights = @overlaps.map(overlap => Int(overlap.weight))
   weights.push(@uncovered_weight)
   parts = Whole.units(count).split_by_weights(weights) else panic("a row has some weight")
@@ -53,12 +100,64 @@ fn Row.split(self, count: Int) -> Split {
 }
 
 fn add_up(splits: [Split], target_count: Size) -> List<Int?> {
+  proved require every split in splits {
+    every share in split.shares { share.target < target_count and share.count >= 0 }
+  }
+
+  proved require splits.sum(split => split.given()) <= Int.max_value()
+  claim never panics
+  claim result.size == target_count
+  claim result.sum(total => total else 0) == splits.sum(split => split.given())
+  claim every target in 0..target_count {
+    (result[target] is not none)
+      == splits.any(split => split.shares.any(share => share.target == target))
+  }
+
+  claim every target in 0..target_count {
+    (result[target] else 0) == splits.sum(split => split.given_to(target))
+  }
+
   var totals = List<Int?>.filled(target_count, none)
-  for split in splits {
-    for share in split.shares {
+  prove every split in splits { split.given() >= 0 }
+  for done, split in splits {
+    invariant every total in totals {
+      0 <= (total else 0) <= splits[..done].sum(other => other.given())
+    }
+
+    spec before = splits[..done].sum(other => other.given())
+    prove before + split.given() <= splits.sum(other => other.given())
+    for at, share in split.shares {
+      invariant every total in totals {
+        0 <= (total else 0) <= before + split.shares[..at].sum(other => other.count)
+      }
+
+      prove split.shares[..at].sum(other => other.count) + share.count <= split.given()
       totals[share.target] = (totals[share.target] else 0) + share.count
     }
   }
 
   totals
+}
+
+spec fn Split.given(self) -> Int { @shares.sum(share => share.count) }
+
+spec fn Split.given_to(self, target: Int) -> Int {
+  @shares.sum(share => if share.target == target { share.count } else { 0 })
+}
+
+spec fn Split.accounts_for(self, count: Int) -> Bool { @given() + @remainder == count }
+
+spec fn Split.is_fair(self, row: Row, count: Int) -> Bool {
+  whole = row.overlaps.sum(overlap => overlap.weight) + row.uncovered_weight
+  @shares.size == row.overlaps.size
+    and is_within_one(@remainder, count, row.uncovered_weight, whole)
+    and every at in 0..@shares.size {
+      @shares[at].target == row.overlaps[at].target
+        and is_within_one(@shares[at].count, count, row.overlaps[at].weight, whole)
+    }
+}
+
+// True if a part is less than one unit from `count * weight / whole`.
+spec fn is_within_one(part: Int, count: Int, weight: Int, whole: Int) -> Bool {
+  (part - 1) * whole < count * weight < (part + 1) * whole
 }

@@ -15,7 +15,7 @@ pub type Table {
   // One for each source, in the order that they were given.
   pub readonly rows: List<Row>,
   pub readonly target_count: Size,
-}
+} where rows.all(row => row.overlaps.all(overlap => overlap.target < target_count))
 
 // Where one source's ground lies.
 pub type Row {
@@ -27,6 +27,7 @@ pub type Row {
   pub readonly uncovered_area: F64,
   pub readonly uncovered_weight: Size,
 }
+  claim @overlaps.sum(overlap => overlap.weight) + @uncovered_weight > 0
 
 pub type Overlap {
   pub readonly target: Size,
@@ -38,6 +39,7 @@ pub type Overlap {
   // How much of the unmasked area could be rounding.
   margin: F64,
 }
+  claim if @unmasked_area == 0.0 { @weight == 0 }
 
 // The mask lists places that are known to be empty. They may overlap each other.
 pub fn Table.measure(sources: [Zone], targets: [Zone], mask: [Zone] = []) -> Table {
@@ -51,12 +53,12 @@ fn Row.of_survey(survey: Survey, area: F64) -> Row {
   found.sort_by_int(entry => entry.key)
 
   uncovered_area = survey.uncovered.real_value()
-  whole = uncovered_area + found.sum(entry => entry.value.share.real_value())
+  whole = uncovered_area + found.sum(entry => entry.value.due_area())
   overlaps = found.map(entry => Overlap {
     target: entry.key,
     area: entry.value.area.value,
     unmasked_area: entry.value.unmasked.real_value(),
-    weight: weight_of(entry.value.share.real_value(), whole),
+    weight: weight_of(entry.value.due_area(), whole),
     margin: entry.value.unmasked.margin,
   })
 

@@ -24,6 +24,11 @@ pub data Coverage {
   share: Area = Area {},
 }
 
+// The area by which the target shares in the source's count.
+pub fn Coverage.due_area(self) -> F64 {
+  if @unmasked.real_value() == 0.0 { 0.0 } else { @share.real_value() }
+}
+
 pub fn Surveyor.new(targets: [Zone], mask: [Zone]) -> Surveyor {
   var zones = List<[Ring]>()
   for target in targets { zones.push(target.rings) }

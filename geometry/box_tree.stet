@@ -18,7 +18,10 @@ pub fn BoxTree.new(boxes: [Bounds]) -> BoxTree {
   BoxTree { nodes }
 }
 
+// allow(deep-input): each call has half as much as its caller.
 fn arrange(edit nodes: [Node]) {
+  claim terminates
+
   if nodes.size <= 1 { return }
   var all = nodes[0].bounds
   for node in nodes { all = all.union(node.bounds) }
@@ -41,7 +44,10 @@ fn arrange(edit nodes: [Node]) {
 // Calls `visit` with the position of each box that meets the window, in no particular order.
 pub fn BoxTree.each_near(self, window: Bounds, visit: fn(Size)) { search(@nodes, window, visit) }
 
+// allow(deep-input): each call has half as much as its caller.
 fn search(nodes: [Node], window: Bounds, visit: fn(Size)) {
+  claim terminates
+
   middle = nodes.size / 2
   node = nodes.get(middle) else return
   if not node.subtree_bounds.meets(window) { return }

@@ -34,7 +34,10 @@ pub fn Ring.of(points: [Point], role: Role) -> Ring? {
 }
 
 // Records the box around a chain and those around its parts, and returns the first.
+// allow(deep-input): each call has half as much as its caller.
 fn bound_chains(corners: [Point], edit chain_bounds: [Bounds]) -> Bounds {
+  claim terminates
+
   if corners.size <= 2 { return Bounds.around(corners) }
   middle = (corners.size - 1) / 2
   before = bound_chains(corners[..middle + 1], edit chain_bounds[..middle + 1])
@@ -52,7 +55,10 @@ pub fn Ring.triangles(self) -> List<Triangle> {
   triangles
 }
 
+// allow(deep-input): each call has half as much as its caller.
 fn add_triangles(chain: [Point], edit triangles: List<Triangle>) {
+  claim terminates
+
   if chain.size <= 2 { return }
   middle = (chain.size - 1) / 2
   (a, b, c) = (chain[0], chain[middle], chain[chain.size - 1])
@@ -69,6 +75,9 @@ pub fn Ring.add_edges_near(self, window: Bounds, edit edges: List<Segment>) {
 }
 
 fn Ring.add_chain_near(self, first: Int, last: Int, window: Bounds, edit edges: List<Segment>) {
+  claim terminates
+  decreases last - first
+
   middle = (first + last) / 2
   if last - first <= 1 {
     edge = Segment { start: @corners[first], end: @corners[last] }
@@ -84,6 +93,9 @@ pub fn Ring.winding(self, point: Point) -> Int { @crossings(0, @corners.size - 1
 
 // How often a chain crosses the ray that goes right from the point: upward, less downward.
 fn Ring.crossings(self, first: Int, last: Int, point: Point) -> Int {
+  claim terminates
+  decreases last - first
+
   (start, end) = (@corners[first], @corners[last])
   rise = Int(end.y > point.y) - Int(start.y > point.y)
   if last - first <= 1 {
