@@ -5,6 +5,13 @@ part of overlaps
 // Each target gets the mean of its sources' rates, weighted by unmasked area. A part of it that no
 // source covers doesn't count. It gets none if it has no unmasked ground in any source.
 pub fn Table.average(self, rates: [F64]) -> List<F64?> fails FigureError {
+  claim succeeds == (rates.size == @rows.size and rates.all(rate => rate.is_finite()))
+  claim if succeeds {
+    result.size == @target_count and every target, average in result {
+      (average is not none) == @rows.any(row => row.reaches(target))
+    }
+  }
+
   @check_size(rates.size)
   if rates.find_where(rate => not rate.is_finite()) is some(source) { fail :not_finite(source) }
 
@@ -12,6 +19,8 @@ pub fn Table.average(self, rates: [F64]) -> List<F64?> fails FigureError {
 }
 
 fn weighted_mean(column: [Contribution], rates: [F64]) -> F64? {
+  claim (result is none) == column.is_empty()
+
   var lowest = rates[(try column.first()).source], highest = lowest, mean = 0.0
   whole = column.sum(entry => entry.area.value)
   for entry in column {

@@ -15,6 +15,13 @@ pub fn Table.majority<Category: Key + Copy>(
   self,
   categories: [Category],
 ) -> List<Majority<Category>?> fails FigureError {
+  claim succeeds == (categories.size == @rows.size)
+  claim if succeeds {
+    result.size == @target_count and every target, winner in result {
+      (winner is not none) == @rows.any(row => row.reaches(target))
+    }
+  }
+
   @check_size(categories.size)
   @columns().map(column => pick_majority(column, categories))
 }
@@ -23,8 +30,12 @@ fn pick_majority<Category: Key + Copy>(
   column: [Contribution],
   categories: [Category],
 ) -> Majority<Category>? {
+  claim (result is none) == column.is_empty()
+
   var areas = Map<Category, Area>()
-  for entry in column {
+  for done, entry in column {
+    invariant areas.is_empty() == (done == 0)
+
     areas.get_or_insert(categories[entry.source], Area {}).add(entry.area)
   }
 

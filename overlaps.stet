@@ -82,11 +82,27 @@ pub fn Row.total_weight(self) -> Int {
 // source has no such ground.
 pub fn Row.uncovered_fraction(self) -> F64 { F64(@uncovered_weight) / F64(@total_weight()) }
 
+// True if the source has unmasked ground in the target.
+spec fn Row.reaches(self, target: Int) -> Bool {
+  @overlaps.any(overlap => overlap.target == target and overlap.unmasked_area > 0.0)
+}
+
 // The unmasked ground that a target has in one source.
 data Contribution { source: Size, area: Area }
 
 // Lists each target's contributions, in the sources' order.
 fn Table.columns(self) -> List<List<Contribution>> {
+  claim result.size == @target_count
+  claim every target, column in result {
+    column.is_empty() == not @rows.any(row => row.reaches(target))
+  }
+
+  claim every target, column in result {
+    every entry in column {
+      entry.source < @rows.size and @rows[entry.source].reaches(target)
+    }
+  }
+
   var columns = List.filled(@target_count, List<Contribution>())
   for source, row in @rows {
     for overlap in row.overlaps {
