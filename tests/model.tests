@@ -134,3 +134,69 @@ test "a table agrees with areas that are measured in strips" (seed: u64) {
     }
   }
 }
+
+test "borders that nearly coincide barely change an area" (seed: u64) {
+  var rng = random.new(seed)
+  outlines = List.filled_by(5, _ => random_outline(edit rng))
+  expected = measure_by_strips(outlines[0], outlines[1..4], outlines[4..])
+
+  // The nudges run from one rounding to well past what's taken for touching.
+  nudge = F64(10).powi(-rng.between(9, 15))
+  zones = outlines.map(outline => {
+    Zone.polygon(outline.map(point => Point {
+      x: point.x + nudge * (rng.float() - 0.5),
+      y: point.y + nudge * (rng.float() - 0.5),
+    }))
+  })
+
+  row = Table.measure(zones[..1], zones[1..4], zones[4..]).rows[0]
+  tolerance = 50.0 * nudge + 1e-9
+  expect row.uncovered_area.is_near(expected.uncovered, tolerance)
+  for target, area in expected.unmasked {
+    overlap = row.overlaps.first_where(overlap => overlap.target == target)
+    expect area.is_near(overlap?.unmasked_area else 0.0, tolerance)
+  }
+}
+
+// The different numbers of times that an outline goes around some patch of ground, apart from 0.
+fn turns_of(outline: Outline) -> Set<Int> {
+  var found = Set<Int>()
+  xs = breaks([outline])
+  for strip in 1..xs.size {
+    x = (xs[strip - 1] + xs[strip]) / 2.0
+    crossed = edges(outline).filter(((a, b)) => (a.x < x) != (b.x < x))
+    steps = crossed
+      .map(((a, b)) => (heights([a, b], x)[0], if a.x < x { 1 } else { -1 }))
+      .sorted_by(step => step.0)
+    var turns = 0
+    for level in 1..steps.size {
+      turns += steps[level - 1].1
+      area = (xs[strip] - xs[strip - 1]) * (steps[level].0 - steps[level - 1].0)
+      if turns != 0 and area > 1e-10 { found.add(turns) }
+    }
+  }
+
+  found
+}
+
+test "a scribble is refused if it's tangled, and otherwise is measured correctly" (seed: u64) {
+  var rng = random.new(seed)
+  scribble =
+    List.filled_by(rng.between(3, 8), _ => Point { x: F64(rng.below(6)), y: F64(rng.below(6)) })
+  angle = if rng.chance(0.5) { 0.0 } else { rng.float() * tau }
+  turns = turns_of(scribble)
+  if turns.size > 1 or turns.any(count => count.abs() > 1) {
+    expect placed([scribble], angle, 0.0) fails :tangled(_)
+    return
+  }
+
+  other = random_outline(edit rng)
+  expected = measure_by_strips(scribble, [other], []).areas[0]
+  zones = placed([scribble, other], angle, 0.0)
+  for row in [
+    Table.measure(zones[..1], zones[1..]).rows[0],
+    Table.measure(zones[1..], zones[..1]).rows[0],
+  ] {
+    expect agrees(row.overlaps.sum(overlap => overlap.area), expected)
+  }
+}
