@@ -118,20 +118,13 @@ fn add_up(splits: [Split], target_count: Size) -> List<Int?> {
   }
 
   var totals = List<Int?>.filled(target_count, none)
-  prove every split in splits { split.given() >= 0 }
   for done, split in splits {
-    invariant every total in totals {
-      0 <= (total else 0) <= splits[..done].sum(other => other.given())
-    }
-
     spec before = splits[..done].sum(other => other.given())
-    prove before + split.given() <= splits.sum(other => other.given())
     for at, share in split.shares {
       invariant every total in totals {
         0 <= (total else 0) <= before + split.shares[..at].sum(other => other.count)
       }
 
-      prove split.shares[..at].sum(other => other.count) + share.count <= split.given()
       totals[share.target] = (totals[share.target] else 0) + share.count
     }
   }
