@@ -13,3 +13,10 @@
 4. A target that overlaps no source has no data. It's never reported as zero.
 5. Nothing is put in a place that the mask says is empty, and such a place has no say in an average or a majority.
 6. An average is never outside the rates that it's made from.
+
+## Other rules
+- If two shares are equally due a spare unit, rounding in their areas may decide which gets it. The same input always gives the same answer.
+- If categories tie, to within rounding, the winner is the one whose source comes first among those that reach the target.
+- Sources may overlap each other. Each keeps its own count, and each has a full say in an average or a majority.
+- A zone may be empty or flat. As a source, its whole count is remainder, and as a target, it has no data. A ring with fewer than three corners is ignored.
+- A zone's parts and holes may touch each other, along an edge or at a point.

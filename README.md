@@ -1,3 +1,66 @@
 # rezone
 
-A Stet package that measures how two sets of polygons overlap, and carries counts, rates and categories from one set to the other by area.
+A Stet package that measures how two sets of polygons overlap, and carries counts, rates and categories from one set to the other by area. Use it to report district figures by grid square or sales region without losing anybody.
+
+Add it to your project with `stet add PATH/TO/THIS/FOLDER geo/rezone`.
+
+```stet
+import geo/rezone { Point, Table, Zone }
+
+fn main() {
+  district = Zone.polygon([Point { x: 0, y: 0 }, Point { x: 4, y: 0 }, Point { x: 0, y: 4 }])
+  inside = Zone.rectangle(Point { x: 0, y: 0 }, Point { x: 2, y: 2 })
+  beside = Zone.rectangle(Point { x: -2, y: 0 }, Point { x: 0, y: 2 })
+
+  table = Table.measure([district], [inside, beside])
+  people = table.spread([800])
+  for total in people.totals {
+    Console.print(total.map(count => "{count} people") else "no data")
+  }
+
+  Console.print("{people.splits[0].remainder} outside")
+}
+```
+
+That prints `400 people`, `no data` and `400 outside`. demo/main.stet goes on to a mask, an average and a majority.
+
+## Calls
+Sources and targets are known by their positions in the lists that you pass. Each list of figures has one item for each source, and each answer has one for each target, which is `none` for no data.
+
+| Call | What it does |
+|-|-|
+| `Zone.polygon(outline, holes)`, `Zone.rectangle(corner, opposite)`, `Zone.of_parts(polygons)` | Makes a zone. Holes are optional. Rings may run either way, and may be closed or not. |
+| `Table.measure(sources, targets, mask)` | Measures every overlap, once. The mask is an optional list of zones that are known to be empty. |
+| `table.spread(counts)` | Divides whole counts by unmasked area. `totals` has each target's count, and `splits` has each source's `shares` and `remainder`. |
+| `table.average(rates)` | Gives each target its sources' mean rate, weighted by unmasked area. Ground that no source covers doesn't count. |
+| `table.majority(categories)` | Gives each target the `category` with the most unmasked area, and its `share`. A category is of any type that can be a Map's key. |
+| `table.rows[source]` | The source's `overlaps`, `area`, `masked_area`, `uncovered_area` and `uncovered_fraction()`. |
+
+A zone fails with a `ZoneError`, which gives the place, if its rings cross or overlap, or a coordinate isn't a number from -1e100 to 1e100. Figures fail with a `FigureError` if there's not one for each source, a count is negative, the counts' total doesn't fit an Int, or a rate isn't finite.
+
+## What to expect
+- **Coordinates are flat.** Project longitudes and latitudes first, with a projection that keeps areas.
+- **Touching allows for rounding.** An overlap or a gap that's thinner than about 1e-13 of the coordinates' size counts as none. That's around a micrometer on a national grid. Wider slivers, as between layers that were drawn separately, are real overlaps.
+- **Counts are rounded by largest remainder,** one source at a time.
+- **Targets may overlap each other,** and then divide the count on their common ground equally.
+- **A target that's wholly masked** has a count of 0 if it overlaps a source, but no average or majority. The count of a wholly masked source is all remainder.
+
+## How it works
+Each source is cut into signed triangles, which add up to it whatever its shape. Each triangle is clipped along the borders of the targets and the mask, and the pieces' signed areas are added up for each target. The table keeps those areas, and a whole-number weight for each, by which counts are divided.
+
+On one core, measuring a million squares against a million others takes about 6 s, and two shores of a million corners each take 1 to 3 s. Thousands of long, slanted edges side by side are much slower: a comb with 10,000 teeth takes 25 s. bench/main.stet times these, given the argument 1000000.
+
+## What's proved
+For every table and every list of counts:
+- A source's shares plus its remainder are exactly its count. Each target's total is the sum of its shares, so the totals and the remainders add up to all the counts.
+- No share or remainder is negative, and each is less than one unit from what the table's weights make it due. An overlap that the table records as wholly masked gets 0.
+- A target's count is no data exactly when the table lists no overlap for it.
+- `spread` never panics, and only refuses the lists that are described above.
+
+A target's average or majority is no data exactly when the table lists no unmasked ground for it. For majorities, that's proved with Ints as the categories.
+
+## What's only tested
+- All of the geometry: the areas and weights in the table, that zones which only touch have no overlap in it, and which zones are refused. These are compared with a separate, slow way of measuring, on random shapes that are also turned, moved and nudged.
+- The values of averages and majorities, that an average stays within its rates, and that spare units go to the largest fractions.
+
+That a table's overlaps name only its own targets is checked when it's made.
