@@ -4,7 +4,7 @@
 // border is usually a hair to one side of it. Either leaves a speck of area where there's none, and
 // a speck would be enough to turn "no data" into a number.
 
-import ./plane { Bounds, Point, signed_area }
+import ./plane { Bounds, Point, Segment, signed_area }
 
 // How far a border may be from where it's meant to be, as a fraction of the coordinates' size. It's
 // a few hundred roundings, which also covers coordinates that were printed to 15 digits.
@@ -42,4 +42,11 @@ pub fn Area.times(self, factor: F64) -> Area {
 // True if rounding could account for the difference.
 pub fn Area.is_same(self, other: Area) -> Bool {
   @value.is_near(other.value, @margin + other.margin)
+}
+
+// True if rounding in a border's ends could account for how far a point is from its line.
+pub fn is_on_line(border: Segment, point: Point) -> Bool {
+  bounds = border.bounds()
+  length = bounds.width() + bounds.height()
+  border.side(point).abs() <= relative_error * border.magnitude_across() * length
 }

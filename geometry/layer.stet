@@ -1,6 +1,6 @@
 // A set of zones, indexed so that a shape can be clipped against all of them at once.
 
-import ./area { Area }
+import ./area { Area, is_on_line }
 import ./box_tree { BoxTree }
 import ./clip
 import ./plane { Bounds, Point, Segment, inner_point }
@@ -35,10 +35,7 @@ pub fn Layer.new(zones: [[Ring]]) -> Layer {
 // Clips a convex, counterclockwise shape along the zones' borders, and visits each piece.
 // `magnitude` is that of the zone that the shape belongs to.
 pub fn Layer.clip(self, shape: [Point], magnitude: F64, visit: fn(Piece)) {
-  borders = clip.borders_through(shape, @borders_near(Bounds.around(shape)))
-  var largest = magnitude
-  for border in borders { largest = max(largest, border.bounds().magnitude()) }
-
+  (borders, largest) = @borders_through(shape, magnitude)
   var windings = List<Winding>()
   clip.each_piece(shape, borders, corners => {
     point = inner_point(corners)
@@ -47,10 +44,29 @@ pub fn Layer.clip(self, shape: [Point], magnitude: F64, visit: fn(Piece)) {
   })
 }
 
-fn Layer.borders_near(self, window: Bounds) -> List<Segment> {
-  var borders = List<Segment>()
-  @tree.each_near(window, at => @members[at].ring.add_edges_near(window, edit borders))
-  borders
+// Returns the borders that pass through a shape, and the largest magnitude that its pieces'
+// rounding can come from.
+fn Layer.borders_through(self, shape: [Point], magnitude: F64) -> (List<Segment>, F64) {
+  window = Bounds.around(shape)
+  var near = List<Segment>(), largest = magnitude
+  @tree.each_near(window, at => {
+    ring = @members[at].ring
+    first = near.size
+    ring.add_edges_near(window, edit near)
+
+    // A border that only touches the shape cuts nothing, but its rounding can still put a sliver
+    // on its wrong side. The margin already covers that for a ring of about the same magnitude.
+    if ring.bounds.magnitude() <= 2.0 * magnitude { return }
+    for border in near[first..] {
+      if shape.any(corner => is_on_line(border, corner)) {
+        largest = max(largest, border.magnitude_across())
+      }
+    }
+  })
+
+  borders = clip.borders_through(shape, near)
+  for border in borders { largest = max(largest, border.bounds().magnitude()) }
+  (borders, largest)
 }
 
 fn Layer.find_windings(self, point: Point, edit windings: List<Winding>) {

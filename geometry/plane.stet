@@ -19,6 +19,15 @@ pub fn Segment.bounds(self) -> Bounds { Bounds.at(@start).union(Bounds.at(@end))
 
 pub fn Segment.reversed(self) -> Segment { Segment { start: @end, end: @start } }
 
+// The size of the coordinates whose rounding moves the segment's line. That's just x for an upright
+// segment and y for a level one, however long they are. Its ends have to differ.
+pub fn Segment.magnitude_across(self) -> F64 {
+  bounds = @bounds()
+  from_x = max(-bounds.left, bounds.right) * bounds.height()
+  from_y = max(-bounds.bottom, bounds.top) * bounds.width()
+  (from_x + from_y) / (bounds.width() + bounds.height())
+}
+
 // An upright box, which includes its edges.
 pub data Bounds { left: F64, bottom: F64, right: F64, top: F64 }
 

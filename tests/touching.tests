@@ -1,5 +1,7 @@
 // Holds the line between touching and overlapping where README.md draws it, from both sides.
 
+import math { tau }
+import random
 import rezone { Point, Polygon, Table, Zone }
 import ./shapes { box, box_corners, polygon }
 
@@ -119,4 +121,46 @@ test "an overlap has to outweigh the allowance along all of a shared border" {
 
   row = Table.measure([box(1e6 - 1000.0, 0, 1e6, 1000)], [target]).rows[0]
   expect row.overlaps.size == Int(is_real)
+}
+
+// A plot stands on the left of a long border, and has a corner at each of these fractions of the
+// way along it. They're rounded as coarsely as the border's ends, however small the plot is.
+fn expect_plot_only_touches(start: Point, end: Point, fractions: [F64]) {
+  to_left = Point { x: start.x - (end.y - start.y), y: start.y + (end.x - start.x) }
+  home = Zone.polygon([start, end, to_left])
+  abroad = Zone.polygon([start, end, start.toward(to_left, -1)])
+  frontage = fractions.map(fraction => start.toward(end, fraction))
+  plot = Zone.polygon(frontage + [frontage[0].toward(to_left, 2e-6)])
+
+  table = Table.measure([plot], [abroad, home])
+  expect table.spread([Int.max_value()]).totals == [none, Int.max_value()]
+  expect table.average([7]) == [none, 7.0]
+  expect Table.measure([abroad], [plot]).spread([100]).totals == [none]
+  expect Table.measure([plot], [plot], mask: [home]).spread([100]).totals == [0]
+  expect Table.measure([plot], [plot], mask: [abroad]).rows[0].masked_area == 0.0
+}
+
+test "a small plot with several corners on a long, slanted border only touches it" {
+  for step in 1..200 {
+    x = -1e6 - F64(step) * 0.37
+    fractions = List.filled_by(5, at => (F64(at) - x) / (1e6 - x))
+    expect_plot_only_touches(Point { x, y: x * 0.43 }, Point { x: 1e6, y: 430_000 }, fractions)
+  }
+}
+
+test "a small plot only touches a long border at any angle" (seed: u64) {
+  var rng = random.new(seed)
+  angle = if rng.chance(0.3) { F64(rng.below(8)) * tau / 8.0 } else { rng.float() * tau }
+  reach = 1e6 * (1.0 + rng.float())
+  start = Point { x: reach * angle.cos(), y: reach * angle.sin() }
+  end = Point { x: reach * (angle + tau / 2.0).cos(), y: reach * (angle + tau / 2.0).sin() }
+  fractions = List.filled_by(rng.between(2, 20), at => 0.5 + (F64(2 * at) + rng.float()) * 1e-7)
+  expect_plot_only_touches(start, end, fractions)
+}
+
+test "a source that's just inside an all but endless rectangle keeps its count there" {
+  heading = each(Heading.all)
+  plot = Zone.rectangle(heading.point(2, 0), heading.point(3, 1))
+  beyond = Zone.rectangle(heading.point(2, -1e100), heading.point(1e100, 1e100))
+  expect Table.measure([plot], [beyond]).spread([100]).totals == [100]
 }
