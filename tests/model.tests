@@ -3,51 +3,51 @@
 import math { tau }
 import random
 import rezone { Point, Table, Zone }
-import ./drawing { placed, random_outline }
-import ./strips { agrees, measure_by_strips, turns_of }
+import ./drawing { Shape, moved, placed, random_placements, random_shape, random_star, solid }
+import ./strips { agrees, expect_row_agrees, measure_by_strips, turns_of }
 
-test "a table agrees with areas that are measured in strips" (seed: u64) {
-  var rng = random.new(seed)
-  source = random_outline(edit rng)
-  targets = List.filled_by(rng.between(1, 4), _ => random_outline(edit rng))
-  mask = List.filled_by(rng.between(0, 2), _ => random_outline(edit rng))
+fn expect_table_agrees(edit rng: random.Rng, source: Shape, targets: [Shape], mask: [Shape]) {
   expected = measure_by_strips(source, targets, mask)
-  unmasked = expected.shares.sum() + expected.uncovered
-
-  for (angle, offset) in [(0.0, 0.0), (rng.float() * tau, 0.0), (rng.float() * tau, 1000.1)] {
+  for (angle, offset) in random_placements(edit rng) {
     table = Table.measure(
       placed([source], angle, offset),
       placed(targets, angle, offset),
       placed(mask, angle, offset),
     )
-    row = table.rows[0]
-    expect agrees(row.area, unmasked + expected.masked)
-    expect agrees(row.masked_area, expected.masked)
-      and agrees(row.uncovered_area, expected.uncovered)
-    for target in 0..targets.size {
-      overlap = row.overlaps.first_where(overlap => overlap.target == target)
-      expect (overlap is none) == (expected.areas[target] < 1e-10)
-      expect agrees(overlap?.area else 0.0, expected.areas[target])
-      expect agrees(overlap?.unmasked_area else 0.0, expected.unmasked[target])
-      fraction = F64(overlap?.weight else 0) / F64(row.total_weight())
-      expect agrees(fraction * unmasked, expected.shares[target])
-    }
+    expect_row_agrees(table.rows[0], expected)
   }
+}
+
+test "a table agrees with areas that are measured in strips" (seed: u64) {
+  var rng = random.new(seed)
+  source = random_star(edit rng)
+  targets = List.filled_by(rng.between(1, 4), _ => random_star(edit rng))
+  mask = List.filled_by(rng.between(0, 2), _ => random_star(edit rng))
+  expect_table_agrees(edit rng, source, targets, mask)
+}
+
+test "so does one of zones with holes, several parts and long outlines" (seed: u64) {
+  var rng = random.new(seed)
+  source = random_shape(edit rng)
+  targets = List.filled_by(rng.between(1, 3), _ => random_shape(edit rng)) + [source]
+  mask = List.filled_by(rng.between(0, 2), _ => random_shape(edit rng))
+
+  // Half of the time, the last target has all of the source's own borders.
+  count = targets.size - rng.below(2)
+  expect_table_agrees(edit rng, source, targets[..count], mask)
 }
 
 test "borders that nearly coincide barely change an area" (seed: u64) {
   var rng = random.new(seed)
-  outlines = List.filled_by(5, _ => random_outline(edit rng))
-  expected = measure_by_strips(outlines[0], outlines[1..4], outlines[4..])
+  stars = List.filled_by(5, _ => random_star(edit rng))
+  expected = measure_by_strips(stars[0], stars[1..4], stars[4..])
 
   // The nudges run from one rounding to well past what's taken for touching.
   nudge = F64(10).powi(-rng.between(9, 15))
-  zones = outlines.map(outline => {
-    Zone.polygon(outline.map(point => Point {
-      x: point.x + nudge * (rng.float() - 0.5),
-      y: point.y + nudge * (rng.float() - 0.5),
-    }))
-  })
+  zones = stars.map(star => moved(star, point => Point {
+    x: point.x + nudge * (rng.float() - 0.5),
+    y: point.y + nudge * (rng.float() - 0.5),
+  }))
 
   row = Table.measure(zones[..1], zones[1..4], zones[4..]).rows[0]
   tolerance = 50.0 * nudge + 1e-9
@@ -65,13 +65,13 @@ test "a scribble is refused if it's tangled, and otherwise is measured correctly
   angle = if rng.chance(0.5) { 0.0 } else { rng.float() * tau }
   turns = turns_of(scribble)
   if turns.size > 1 or turns.any(count => count.abs() > 1) {
-    expect placed([scribble], angle, 0.0) fails :tangled(_)
+    expect placed([solid(scribble)], angle, 0.0) fails :tangled(_)
     return
   }
 
-  other = random_outline(edit rng)
-  expected = measure_by_strips(scribble, [other], []).areas[0]
-  zones = placed([scribble, other], angle, 0.0)
+  other = random_star(edit rng)
+  expected = measure_by_strips(solid(scribble), [other], []).areas[0]
+  zones = placed([solid(scribble), other], angle, 0.0)
   for row in [
     Table.measure(zones[..1], zones[1..]).rows[0],
     Table.measure(zones[1..], zones[..1]).rows[0],

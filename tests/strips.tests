@@ -1,32 +1,38 @@
 // A slow way to measure area, which has no triangles and no clipping.
 
-import rezone { Point }
-import ./drawing { Outline }
+import rezone { Point, Row }
+import ./drawing { Outline, Shape }
 
-// Whether a point is inside, by counting the edges that pass below it.
-fn is_inside(outline: [Point], x: F64, y: F64) -> Bool {
-  heights(outline, x).count(height => height < y) % 2 == 1
-}
+type Edge = (Point, Point)
 
-fn edges(outline: [Point]) -> List<(Point, Point)> {
+fn edges(outline: [Point]) -> List<Edge> {
   List.filled_by(outline.size, at => (outline[at], outline[(at + 1) % outline.size]))
 }
 
-// Where an upright line crosses the outline.
-fn heights(outline: [Point], x: F64) -> List<F64> {
-  crossed = edges(outline).filter(((a, b)) => (a.x < x) != (b.x < x))
+fn border(shape: Shape) -> List<Edge> {
+  shape.flat_map(polygon => edges(polygon.outline) + polygon.holes.flat_map(hole => edges(hole)))
+}
+
+// Where an upright line crosses the edges.
+fn heights(all: [Edge], x: F64) -> List<F64> {
+  crossed = all.filter(((a, b)) => (a.x < x) != (b.x < x))
   crossed.map(((a, b)) => a.y + (b.y - a.y) * (x - a.x) / (b.x - a.x))
 }
 
-// Each x at which an edge ends, or the lines of two edges cross.
-fn breaks(outlines: [Outline]) -> List<F64> {
-  all = outlines.flat_map(outline => edges(outline))
+// Whether a point on that line is inside, by counting the edges that pass below it.
+fn is_inside(crossings: [F64], y: F64) -> Bool { crossings.count(height => height < y) % 2 == 1 }
+
+// Each x at which an edge ends, or two edges cross.
+fn breaks(all: [Edge]) -> List<F64> {
   var xs = all.map(((a, _)) => a.x)
   for (a, b) in all {
     for (c, d) in all {
       slant = (b.x - a.x) * (d.y - c.y) - (b.y - a.y) * (d.x - c.x)
       along = ((c.x - a.x) * (d.y - c.y) - (c.y - a.y) * (d.x - c.x)) / slant
-      if 0.0 < along < 1.0 { xs.push((a.x + along * (b.x - a.x)).round_to(12)) }
+      across = ((c.x - a.x) * (b.y - a.y) - (c.y - a.y) * (b.x - a.x)) / slant
+      if 0.0 < along < 1.0 and 0.0 < across < 1.0 {
+        xs.push((a.x + along * (b.x - a.x)).round_to(12))
+      }
     }
   }
 
@@ -43,25 +49,29 @@ pub data Measured {
   uncovered: F64,
 }
 
+pub fn Measured.unmasked_area(self) -> F64 { @shares.sum() + @uncovered }
+
 // Between two breaks, the plane is a stack of trapezoids, and each is judged by its middle.
-pub fn measure_by_strips(source: Outline, targets: [Outline], mask: [Outline]) -> Measured {
-  outlines = [source] + targets + mask
+pub fn measure_by_strips(source: Shape, targets: [Shape], mask: [Shape]) -> Measured {
+  borders = ([source] + targets + mask).map(shape => border(shape))
   zeros = List.filled(targets.size, 0.0)
   var measured = Measured { areas: zeros, unmasked: zeros, shares: zeros, masked: 0, uncovered: 0 }
-  xs = breaks(outlines)
+  xs = breaks(borders.flat_map(all => all))
   for strip in 1..xs.size {
     x = (xs[strip - 1] + xs[strip]) / 2.0
-    ys = outlines.flat_map(outline => heights(outline, x)).sorted_by(y => y)
+    crossings = borders.map(all => heights(all, x))
+    (of_targets, of_mask) = (crossings[1..1 + targets.size], crossings[1 + targets.size..])
+    ys = crossings.flat_map(zone => zone).sorted_by(y => y)
     for level in 1..ys.size {
       y = (ys[level - 1] + ys[level]) / 2.0
-      if not is_inside(source, x, y) { continue }
+      if not is_inside(crossings[0], y) { continue }
 
       area = (xs[strip] - xs[strip - 1]) * (ys[level] - ys[level - 1])
-      is_masked = mask.any(outline => is_inside(outline, x, y))
-      takers = targets.count(outline => is_inside(outline, x, y))
+      is_masked = of_mask.any(zone => is_inside(zone, y))
+      takers = of_targets.count(zone => is_inside(zone, y))
       if is_masked { measured.masked += area } else if takers == 0 { measured.uncovered += area }
-      for target, outline in targets {
-        if not is_inside(outline, x, y) { continue }
+      for target, zone in of_targets {
+        if not is_inside(zone, y) { continue }
         measured.areas[target] += area
         if is_masked { continue }
         measured.unmasked[target] += area
@@ -76,25 +86,49 @@ pub fn measure_by_strips(source: Outline, targets: [Outline], mask: [Outline]) -
 // The different numbers of times that an outline goes around some patch of ground, apart from 0.
 pub fn turns_of(outline: Outline) -> Set<Int> {
   var found = Set<Int>()
-  xs = breaks([outline])
+  xs = breaks(edges(outline))
   for strip in 1..xs.size {
     x = (xs[strip - 1] + xs[strip]) / 2.0
     crossed = edges(outline).filter(((a, b)) => (a.x < x) != (b.x < x))
     steps = crossed
-      .map(((a, b)) => (heights([a, b], x)[0], if a.x < x { 1 } else { -1 }))
+      .map(((a, b)) => (heights([(a, b)], x)[0], if a.x < x { 1 } else { -1 }))
       .sorted_by(step => step.0)
     var turns = 0
     for level in 1..steps.size {
       turns += steps[level - 1].1
       area = (xs[strip] - xs[strip - 1]) * (steps[level].0 - steps[level - 1].0)
-      if turns != 0 and area > 1e-10 { found.add(turns) }
+      if turns != 0 and is_some_area(area) { found.add(turns) }
     }
   }
 
   found
 }
 
+// False for the model's own rounding. No drawn map has a real area that's this small.
+pub fn is_some_area(area: F64) -> Bool { area >= 1e-10 }
+
 // What should be nothing has to be exactly 0.
 pub fn agrees(actual: F64, expected: F64) -> Bool {
-  if expected < 1e-10 { actual == 0.0 } else { actual.is_near(expected, 1e-9) }
+  if is_some_area(expected) { actual.is_near(expected, 1e-9) } else { actual == 0.0 }
+}
+
+pub fn expect_row_agrees(row: Row, expected: Measured) {
+  unmasked = expected.unmasked_area()
+  expect agrees(row.area, unmasked + expected.masked)
+  expect agrees(row.masked_area, expected.masked) and agrees(row.uncovered_area, expected.uncovered)
+  if is_some_area(unmasked) {
+    expect agrees(row.uncovered_fraction() * unmasked, expected.uncovered)
+  } else {
+    expect row.uncovered_fraction() == 1.0
+  }
+
+  all = List.filled_by(expected.areas.size, target => Int(target))
+  expect row.overlaps.map(overlap => Int(overlap.target))
+    == all.filter(target => is_some_area(expected.areas[target]))
+  for overlap in row.overlaps {
+    expect agrees(overlap.area, expected.areas[overlap.target])
+    expect agrees(overlap.unmasked_area, expected.unmasked[overlap.target])
+    fraction = F64(overlap.weight) / F64(row.total_weight())
+    expect agrees(fraction * unmasked, expected.shares[overlap.target])
+  }
 }
