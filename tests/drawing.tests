@@ -38,6 +38,24 @@ pub fn random_shape(edit rng: random.Rng) -> Shape {
   })
 }
 
+// A grid of squares, in any order. Some of their common corners are moved by 1, so `side` has to be
+// at least 3 for them not to tangle.
+pub fn random_tiling(edit rng: random.Rng, across: Int, side: Int) -> List<Shape> {
+  corners = List.filled_by(across + 1, column => List.filled_by(across + 1, row => {
+    (right, up) = if rng.chance(0.3) { (rng.between(-1, 1), rng.between(-1, 1)) } else { (0, 0) }
+    Point { x: F64(column * side + right), y: F64(row * side + up) }
+  }))
+
+  var tiles = List.filled_by(across * across, tile => {
+    (x, y) = (tile % across, tile / across)
+    outline = [corners[x][y], corners[x + 1][y], corners[x + 1][y + 1], corners[x][y + 1]]
+    solid(either_way(edit rng, outline))
+  })
+
+  rng.shuffle(edit tiles)
+  tiles
+}
+
 fn random_center(edit rng: random.Rng) -> Point {
   Point { x: F64(rng.between(2, 5)), y: F64(rng.between(2, 5)) }
 }
