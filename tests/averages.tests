@@ -24,6 +24,18 @@ test "targets that overlap each other each weigh all of their ground" {
   expect is_close(try averages[0], 4) and averages[1] == 8.0
 }
 
+test "a sliver has its own small say in an average" {
+  table = Table.measure([box(-1, 0, 0, 1), box(0, 0, 1, 1)], [box(-1, 0, 1e-10, 1)])
+  expect (try table.average([0, 1e10])[0]).is_near(1, 1e-4)
+}
+
+test "the units of rates and lengths make no difference to an average" {
+  (rate, unit) = (each(1e-300, 1.0, F64.max_value()), each(1e-90, 1.0, 1e90))
+  sources = [box(0, 0, 3.0 * unit, unit), box(3.0 * unit, 0, 4.0 * unit, unit)]
+  table = Table.measure(sources, [box(0, 0, 4.0 * unit, unit)])
+  expect is_close((try table.average([rate, -rate])[0]) / rate, 0.5)
+}
+
 test "a rate that's the same everywhere comes through exactly" {
   rate = each(0.1, -7.3, 1e-320, F64.max_value())
   expect Table.measure(strips(), [box(0.3, 0, 9.7, 0.9)]).average([rate, rate, rate]) == [rate]

@@ -24,6 +24,12 @@ test "units that are left after rounding down go to the largest fractions" {
   expect table.spread([3]).totals == [1, 1]
 }
 
+test "weights are fine enough to divide a hundred trillion to the unit" {
+  table = Table.measure([box(0, 0, 7, 1)], [box(0, 0, 1, 1), box(1, 0, 3, 1)])
+  seventh = 14_285_714_285_715
+  expect table.spread([7 * seventh]).totals == [seventh, 2 * seventh]
+}
+
 test "a target that overlaps no source has no data, which isn't zero" {
   targets = [box(0, 0, 1, 1), box(1, 0, 2, 1), box(5, 5, 6, 6)]
   expect Table.measure([box(0, 0, 1, 1)], targets).spread([0]).totals == [0, none, none]
