@@ -12,6 +12,16 @@ pub fn Table.average(self, rates: [F64]) -> List<F64?> fails FigureError {
     }
   }
 
+  // An average is between the rates of sources that have unmasked ground in its target.
+  claim if succeeds {
+    every target, average in result {
+      if average is some(mean) {
+        (any source, row in @rows { row.reaches(target) and rates[source] <= mean })
+          and (any source, row in @rows { row.reaches(target) and mean <= rates[source] })
+      }
+    }
+  }
+
   @check_size(rates.size)
   if rates.find_where(rate => not rate.is_finite()) is some(source) { fail :not_finite(source) }
 
@@ -19,11 +29,27 @@ pub fn Table.average(self, rates: [F64]) -> List<F64?> fails FigureError {
 }
 
 fn weighted_mean(column: [Contribution], rates: [F64]) -> F64? {
+  proved require every entry in column {
+    entry.source < rates.size
+      and rates[entry.source].is_finite()
+      and 0.0 < entry.area.value <= F64.max_value()
+  }
+
   claim (result is none) == column.is_empty()
+  claim if result is some(mean) {
+    column.any(entry => rates[entry.source] <= mean)
+      and column.any(entry => mean <= rates[entry.source])
+  }
 
   var lowest = rates[(try column.first()).source], highest = lowest, mean = 0.0
   whole = column.sum(entry => entry.area.value)
+  prove every entry in column { entry.area.value <= whole }
   for entry in column {
+    invariant column.any(other => rates[other.source] == lowest)
+    invariant column.any(other => rates[other.source] == highest)
+    invariant lowest <= highest
+    invariant not mean.is_nan()
+
     rate = rates[entry.source]
     (lowest, highest) = (min(lowest, rate), max(highest, rate))
 

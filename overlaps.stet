@@ -38,7 +38,7 @@ pub type Overlap {
   pub readonly weight: Size,
   // How much of the unmasked area could be rounding.
   margin: F64,
-}
+} where unmasked_area.is_finite()
   claim if @unmasked_area == 0.0 { @weight == 0 }
 
 // The mask lists places that are known to be empty. They may overlap each other.
@@ -99,7 +99,9 @@ fn Table.columns(self) -> List<List<Contribution>> {
 
   claim every target, column in result {
     every entry in column {
-      entry.source < @rows.size and @rows[entry.source].reaches(target)
+      entry.source < @rows.size
+        and @rows[entry.source].reaches(target)
+        and 0.0 < entry.area.value <= F64.max_value()
     }
   }
 
