@@ -90,9 +90,25 @@ spec fn Row.reaches(self, target: Int) -> Bool {
 // The unmasked ground that a target has in one source.
 data Contribution { source: Size, area: Area }
 
+// All the unmasked ground that these rows list for a target.
+spec fn ground_of(rows: [Row], target: Int) -> [Contribution] {
+  require rows.size <= 1 << 48
+
+  row = rows.last() else return []
+  ground_of(rows[..rows.size - 1], target) + ground_in(row.overlaps, rows.size - 1, target)
+}
+
+spec fn ground_in(overlaps: [Overlap], source: Size, target: Int) -> [Contribution] {
+  last = overlaps.last() else return []
+  before = ground_in(overlaps[..overlaps.size - 1], source, target)
+  if last.target != target or last.unmasked_area <= 0.0 { return before }
+  before + [Contribution { source, area: Area { value: last.unmasked_area, margin: last.margin } }]
+}
+
 // Lists each target's contributions, in the sources' order.
 fn Table.columns(self) -> List<List<Contribution>> {
   claim result.size == @target_count
+  claim every target, column in result { identical(column[..], ground_of(@rows, target)) }
   claim every target, column in result {
     column.is_empty() == not @rows.any(row => row.reaches(target))
   }
@@ -107,7 +123,18 @@ fn Table.columns(self) -> List<List<Contribution>> {
 
   var columns = List.filled(@target_count, List<Contribution>())
   for source, row in @rows {
-    for overlap in row.overlaps {
+    invariant every target, column in columns {
+      identical(column[..], ground_of(@rows[..source], target))
+    }
+
+    for at, overlap in row.overlaps {
+      invariant every target, column in columns {
+        identical(
+          column[..],
+          ground_of(@rows[..source], target) + ground_in(row.overlaps[..at], source, target),
+        )
+      }
+
       if overlap.unmasked_area > 0.0 {
         area = Area { value: overlap.unmasked_area, margin: overlap.margin }
         columns[overlap.target].push(Contribution { source, area })
