@@ -56,6 +56,15 @@ pub fn Table.spread(self, counts: [Int]) -> Spread fails FigureError {
     }
   }
 
+  // A source that's wholly covered has no remainder, unless no target can take any of its count.
+  claim if succeeds {
+    every source, row in @rows {
+      if row.uncovered_area == 0.0 and row.overlaps.any(overlap => overlap.weight > 0) {
+        result.splits[source].remainder == 0
+      }
+    }
+  }
+
   // Nobody is lost or counted twice on the whole map, either.
   claim if succeeds {
     result.totals.sum(total => total else 0) + result.splits.sum(split => split.remainder)

@@ -28,6 +28,9 @@ pub type Row {
   pub readonly uncovered_weight: Size,
 }
   claim @overlaps.sum(overlap => overlap.weight) + @uncovered_weight > 0
+  claim if @uncovered_area == 0.0 and @overlaps.any(overlap => overlap.weight > 0) {
+    @uncovered_weight == 0
+  }
 
 pub type Overlap {
   pub readonly target: Size,
@@ -43,6 +46,8 @@ pub type Overlap {
 
 // The mask lists places that are known to be empty. They may overlap each other.
 pub fn Table.measure(sources: [Zone], targets: [Zone], mask: [Zone] = []) -> Table {
+  claim result.rows.size == sources.size and result.target_count == targets.size
+
   surveyor = Surveyor(targets, mask)
   rows = sources.map(source => Row.of_survey(surveyor.survey(source), source.area()))
   Table { rows, target_count: targets.size }
