@@ -1,4 +1,4 @@
-import rezone { Share, Split, Table }
+import rezone { FigureError, Share, Split, Table }
 import ./shapes { box, polygon }
 
 test "counts are spread by area, and what falls outside is reported" {
@@ -68,4 +68,11 @@ test "counts that can't be spread are refused" {
   expect table.spread([1, 2, 3]) fails :wrong_size(3, 2)
   expect table.spread([1, -9999]) fails :negative_count(1)
   expect table.spread([Int.max_value(), 1]) fails :total_too_large
+}
+
+test "a refusal says what's wrong with the figures" {
+  expect "{FigureError.wrong_size(1, 2)}" == "got 1 figure for 2 sources"
+  expect "{FigureError.negative_count(3)}" == "source 3 has a negative count"
+  expect "{FigureError.total_too_large}" == "the counts add up to more than an Int can hold"
+  expect "{FigureError.not_finite(4)}" == "source 4 has a rate that isn't a finite number"
 }

@@ -1,4 +1,4 @@
-import rezone { Point, Polygon, Zone }
+import rezone { Point, Polygon, Zone, ZoneError }
 import ./shapes { box, box_corners, points, polygon }
 
 test "a zone's area is that of its parts, less their holes" {
@@ -51,4 +51,26 @@ test "a coordinate that can't be measured is refused" {
   bad = each(F64.nan(), F64.infinity(), -1e101)
   expect polygon([(0, 0), (1, 0), (bad, 1)]) fails :bad_coordinate(_)
   expect Zone.polygon(box_corners(0, 0, 9, 9), [points([(1, bad)])]) fails :bad_coordinate(_)
+}
+
+test "coordinates may reach 1e100, and no further" {
+  expect box(-1e100, -1e100, 1e100, 1e100).area().is_near(4e200, 1e190)
+  (x, y) = each((1.000001e100, 1.0), (1.0, 1.000001e100), (1.0, -1.000001e100))
+  expect polygon([(0, 0), (1, 0), (x, y)]) fails :bad_coordinate(place) and place == Point { x, y }
+}
+
+test "a tangle is found in any of a zone's parts" {
+  var parts =
+    List.filled_by(6, at => Polygon { outline: box_corners(F64(3 * at), 0, F64(3 * at + 2), 2) })
+  bad = each(0..6)
+  parts[bad].holes.push(box_corners(F64(3 * bad), 1, F64(3 * bad + 1), 3))
+  expect Zone.of_parts(parts) fails :tangled(place)
+    and place == Point { x: F64(3 * bad) + 0.5, y: 2.5 }
+}
+
+test "a refusal says what's wrong with the zone, and where" {
+  place = Point { x: 1.5, y: -2 }
+  expect "{ZoneError.tangled(place)}" == "the zone's rings cross or overlap near (1.5, -2)"
+  expect "{ZoneError.bad_coordinate(place)}"
+    == "(1.5, -2) has a coordinate that isn't a number from -1e100 to 1e100"
 }
