@@ -65,7 +65,8 @@ fn marsh(side: Int) -> Zone {
   Zone.polygon(List.filled_by(4, at => turned(0.5, 0.5, tau * F64(at) / 4.0)), ponds)
 }
 
-fn time(map: Str, sources: [Zone], targets: [Zone], mask: [Zone] = []) {
+// Returns the area that the sources and the targets have in common.
+fn time(map: Str, sources: [Zone], targets: [Zone], mask: [Zone] = []) -> F64 {
   start = Clock.monotonic()
   table = Table.measure(sources, targets, mask)
   measured = Clock.monotonic()
@@ -81,6 +82,14 @@ fn time(map: Str, sources: [Zone], targets: [Zone], mask: [Zone] = []) {
 
   placed = spread.totals.sum(total => total else 0) + spread.splits.sum(split => split.remainder)
   if placed != 1_000_000 * sources.size { fail WrongAnswer { map } }
+  table.rows.sum(row => row.overlaps.sum(overlap => overlap.area))
+}
+
+// Times a map whose common area is known.
+fn time_known(map: Str, common: F64, sources: [Zone], targets: [Zone], mask: [Zone] = []) {
+  if not time(map, sources, targets, mask).is_near(common, 1e-7 * common) {
+    fail WrongAnswer { map }
+  }
 }
 
 fn main() {
@@ -92,16 +101,19 @@ fn main() {
   (teeth, ponds) = (comb(size / 100), marsh(side / 2))
   Console.print("made the zones in {Clock.monotonic() - start}")
 
-  time("grid to slanted grid", squares, slanted)
-  time("slanted grid to itself", slanted, slanted)
-  time("island to grid", [shore], squares)
-  time("grid to island", squares, [shore])
-  time("island to island", [shore], [other_shore])
-  time("island to itself", [shore], [shore])
-  time("coarse grid to disk, island masked", coarse, [round], [shore])
-  time("comb to coarse grid", [teeth], coarse)
-  time("coarse grid to comb", coarse, [teeth])
-  time("comb to itself", [teeth], [teeth])
-  time("marsh to coarse grid", [ponds], coarse)
-  time("coarse grid to marsh", coarse, [ponds])
+  // Two squares of side 2, turned about the same center, overlap in an octagon.
+  octagon = 8.0 / (1.0 + F64(0.3).cos() + F64(0.3).sin())
+  time_known("grid to slanted grid", octagon, squares, slanted)
+  time_known("slanted grid to itself", 4, slanted, slanted)
+  time_known("island to grid", shore.area(), [shore], squares)
+  time_known("grid to island", shore.area(), squares, [shore])
+  common = time("island to island", [shore], [other_shore])
+  time_known("the same, the other way", common, [other_shore], [shore])
+  time_known("island to itself", shore.area(), [shore], [shore])
+  time_known("coarse grid to disk, island masked", round.area(), coarse, [round], [shore])
+  time_known("comb to coarse grid", teeth.area(), [teeth], coarse)
+  time_known("coarse grid to comb", teeth.area(), coarse, [teeth])
+  time_known("comb to itself", teeth.area(), [teeth], [teeth])
+  time_known("marsh to coarse grid", ponds.area(), [ponds], coarse)
+  time_known("coarse grid to marsh", ponds.area(), coarse, [ponds])
 }
