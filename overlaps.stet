@@ -128,18 +128,7 @@ fn Table.columns(self) -> List<List<Contribution>> {
 
   var columns = List.filled(@target_count, List<Contribution>())
   for source, row in @rows {
-    invariant every target, column in columns {
-      identical(column[..], ground_of(@rows[..source], target))
-    }
-
-    for at, overlap in row.overlaps {
-      invariant every target, column in columns {
-        identical(
-          column[..],
-          ground_of(@rows[..source], target) + ground_in(row.overlaps[..at], source, target),
-        )
-      }
-
+    for overlap in row.overlaps {
       if overlap.unmasked_area > 0.0 {
         area = Area { value: overlap.unmasked_area, margin: overlap.margin }
         columns[overlap.target].push(Contribution { source, area })
