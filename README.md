@@ -41,7 +41,9 @@ A zone fails with a `ZoneError`, which gives the place, if its rings cross or ov
 ## What to expect
 - **Coordinates are flat.** Project longitudes and latitudes first, with a projection that keeps areas.
 - **Touching allows for rounding.** An overlap or a gap that's thinner than about 1e-13 of the coordinates' size counts as none. That's around a micrometer on a national grid. Wider slivers, as between layers that were drawn separately, are real overlaps.
-- **Counts are rounded by largest remainder,** one source at a time.
+  - The size is that of the source's coordinates, or of a target's or mask's edge that meets the source, if those are larger. So draw "everything east of here" just past the map, and not out to 1e100, or each source that its edge crosses will overlap nothing.
+  - It's judged on a source's whole overlap with a target. A speck can be missed if the two also share a long border, or the target lies in a bay or a hole of the source. On a national grid, that's about 10 cm square for 10 km of border.
+- **Counts are rounded by largest remainder,** one source at a time. Areas are floats, so a count with more digits than they have (15 at best) is conserved, but may be more than a unit from its share by true area.
 - **Targets may overlap each other,** and then divide the count on their common ground equally.
 - **A target that's wholly masked** has a count of 0 if it overlaps a source, but no average or majority. The count of a wholly masked source is all remainder.
 
@@ -51,16 +53,32 @@ Each source is cut into signed triangles, which add up to it whatever its shape.
 On one core, measuring a million squares against a million others takes about 6 s, and two shores of a million corners each take 1 to 3 s. Thousands of long, slanted edges side by side are much slower: a comb with 10,000 teeth takes 25 s. bench/main.stet times these, given the argument 1000000.
 
 ## What's proved
+The proofs start from the table. They hold whatever areas and weights it has, and don't show that those are right. Of `Table.measure`, they show just that it has a row for each source and the right number of targets.
+
 For every table and every list of counts:
 - A source's shares plus its remainder are exactly its count. Each target's total is the sum of its shares, so the totals and the remainders add up to all the counts.
 - No share or remainder is negative, and each is less than one unit from what the table's weights make it due. An overlap that the table records as wholly masked gets 0.
+- A source has no remainder if the table lists no uncovered area for it, and some target has weight in it.
 - A target's count is no data exactly when the table lists no overlap for it.
 - `spread` never panics, and only refuses the lists that are described above.
 
-A target's average or majority is no data exactly when the table lists no unmasked ground for it. For majorities, that's proved with Ints as the categories.
+For every call of `average` or `majority` that doesn't panic:
+- Only the lists that are described above are refused.
+- A target has no data exactly when the table lists no unmasked ground for it.
+- An average is the mean, in floating point, over all the unmasked ground that the table lists for its target, and no other. It's never NaN, and never outside the rates of the sources that have that ground.
+- A majority's winner is the category of one of those sources. It has the most of that ground, or is short of the most by no more than the table's allowance for rounding.
+
+For majorities, those are proved with Ints as the categories.
 
 ## What's only tested
-- All of the geometry: the areas and weights in the table, that zones which only touch have no overlap in it, and which zones are refused. These are compared with a separate, slow way of measuring, on random shapes that are also turned, moved and nudged.
-- The values of averages and majorities, that an average stays within its rates, and that spare units go to the largest fractions.
+- **The areas and weights in the table,** and so that counts, averages and majorities follow the true areas. All of them are compared with a separate, slow way of measuring, on random maps that are also turned and moved. The maps have many sources, masks, holes, several parts and long outlines.
+- **That zones which only touch exchange nothing.** Overlaps and gaps are tried at 0.6 and 1.5 times the limit above, and small zones along very long borders.
+- **How wide the allowance for a tie is,** which category wins a tie, and the winner's `share`.
+- That spare units go to the largest fractions.
+- Which zones are refused.
+- That making zones, measuring, `average` and `majority` don't panic.
 
-That a table's overlaps name only its own targets is checked when it's made.
+test/large_maps.sh checks the total areas and counts of maps with 100,000 zones or corners.
+
+## What's checked at run time
+As a table is made, it's checked that its overlaps name only its own targets, and that their unmasked areas are finite.
