@@ -41,7 +41,7 @@ A zone fails with a `ZoneError`, which gives the place, if its rings cross or ov
 ## What to expect
 - **Coordinates are flat.** Project longitudes and latitudes first, with a projection that keeps areas.
 - **Touching allows for rounding.** An overlap or a gap that's thinner than about 1e-13 of the coordinates' size counts as none. That's around a micrometer on a national grid. Wider slivers, as between layers that were drawn separately, are real overlaps.
-  - The size is that of the source's coordinates, or of a target's or mask's edge that meets the source, if those are larger. So draw "everything east of here" just past the map, and not out to 1e100, or each source that its edge crosses will overlap nothing.
+  - The size is that of the source's coordinates, or of a target's or mask's edge that meets the source, if those are larger. So draw "everything east of here" just past the map, and not out to 1e100, or a source that its edge crosses can lose all of its overlaps.
   - It's judged on a source's whole overlap with a target. A speck can be missed if the two also share a long border, or the target lies in a bay or a hole of the source. On a national grid, that's about 10 cm square for 10 km of border.
 - **Counts are rounded by largest remainder,** one source at a time. Areas are floats, so a count with more digits than they have (15 at best) is conserved, but may be more than a unit from its share by true area.
 - **Targets may overlap each other,** and then divide the count on their common ground equally.
