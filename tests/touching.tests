@@ -98,6 +98,16 @@ test "between a small zone and a vast one, the limit goes by the vast one's coor
   expect (Table.measure([plot], [], [region]).rows[0].masked_area > 0.0) == sliver.is_real
 }
 
+test "however vast a zone is, the limit goes by no more than a million times the source's width" {
+  (sliver, heading, side) = (each(Sliver.all), each(Heading.all), each(1e-3, 1e4))
+  far = each(1e8 * side, 1e100)
+  plot = Zone.rectangle(heading.point(99.0 * side, 0), heading.point(100.0 * side, side))
+  edge = 100.0 * side - sliver.width * 1e6 * side
+  region = Zone.rectangle(heading.point(edge, -far), heading.point(far, far))
+  expect Table.measure([plot], [region]).rows[0].overlaps.size == Int(sliver.is_real)
+  expect (Table.measure([plot], [], [region]).rows[0].masked_area > 0.0) == sliver.is_real
+}
+
 test "a vast zone whose borders keep clear of a source doesn't widen its limit" {
   (source, target) = neighbors(:east, 1, Sliver.thin.width)
   world = polygon([(-1e9, -1e9), (1e9, -1e9), (0, 1e9)])
