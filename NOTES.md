@@ -5,7 +5,8 @@
 - **Does a target that meets sources only under the mask have data?** Its count is zero, since it does overlap a source and is known to be empty. Its average and its majority are no data, since there's nothing to weigh.
 - **May targets overlap each other?** Yes. Their common ground is divided equally among them for counts, since otherwise a unit would be given twice. For averages and majorities, each has all of it.
 - **Does a majority need more than half?** No. The category with the most area wins, and its share is reported, so a caller can ask for more.
-- **Should a vast zone coarsen the sources that its border crosses?** It does, since what counts as touching goes by the border's coordinates. If those are some 1e13 times the source's width, the source can lose its overlaps with every target, and then its whole count is remainder. Refusing such a map would be louder, but `Table.measure` can't fail today.
+- **How far may a vast target or mask widen what counts as touching?** To 1e-7 of a source's width, so that it can't swallow the source. The price is that a plot whose corners were computed along a border some 1e10 times its own width can overlap it by their rounding.
+- **Should a vast source be refused?** It isn't. A target that's thinner than 1e-13 of its coordinates gets no data from it, even from wholly inside. Refusing such a map would be louder, but `Table.measure` can't fail today.
 
 ## Rules that must always hold
 1. Nobody is lost or counted twice: what a source gives to the targets, plus its remainder, is exactly its count.

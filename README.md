@@ -41,7 +41,8 @@ A zone fails with a `ZoneError`, which gives the place, if its rings cross or ov
 ## What to expect
 - **Coordinates are flat.** Project longitudes and latitudes first, with a projection that keeps areas.
 - **Touching allows for rounding.** An overlap or a gap that's thinner than about 1e-13 of the coordinates' size counts as none. That's around a micrometer on a national grid. Wider slivers, as between layers that were drawn separately, are real overlaps.
-  - The size is that of the source's coordinates, or of a target's or mask's edge that meets the source, if those are larger. So draw "everything east of here" just past the map, and not out to 1e100, or a source that its edge crosses can lose all of its overlaps.
+  - The size is that of the source's coordinates, or of a target's or mask's edge that meets the source, if those are larger. Such an edge widens the limit for all of that source's overlaps, but to no more than 1e-7 of the square root of its area, which is 1 mm for a district that's 10 km square. So a target or a mask may be drawn out to 1e100.
+  - A source may not: draw "the rest of the world" just past the map. If its coordinates are some 1e13 times a target's width, that target gets no data from it.
   - It's judged on a source's whole overlap with a target. A speck can be missed if the two also share a long border, or the target lies in a bay or a hole of the source. On a national grid, that's about 10 cm square for 10 km of border.
 - **Counts are rounded by largest remainder,** one source at a time. Areas are floats, so a count with more digits than they have (15 at best) is conserved, but may be more than a unit from its share by true area.
 - **Targets may overlap each other,** and then divide the count on their common ground equally.

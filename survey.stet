@@ -1,7 +1,7 @@
 // Measures what covers a source, by clipping its signed triangles along the borders of the targets
 // and the mask.
 
-import ./geometry/area { Area }
+import ./geometry/area { Area, Scale }
 import ./geometry/layer { Layer, Winding }
 import ./geometry/ring { Ring }
 import ./zone { Zone }
@@ -39,9 +39,10 @@ pub fn Surveyor.new(targets: [Zone], mask: [Zone]) -> Surveyor {
 pub fn Surveyor.survey(self, source: Zone) -> Survey {
   var survey = Survey {}
   bounds = source.bounds() else return survey
+  scale = Scale { magnitude: bounds.magnitude(), area: source.area() }
   for ring in source.rings {
     for triangle in ring.triangles() {
-      @layer.clip(triangle.corners, bounds.magnitude(), piece => {
+      @layer.clip(triangle.corners, scale, piece => {
         targets = piece.windings[..piece.windings.count(winding => winding.zone < @target_count)]
         is_masked = targets.size < piece.windings.size
         survey.add(piece.area.times(triangle.sign), targets, is_masked)

@@ -1,5 +1,6 @@
 // A district, a grid square or a masked place: one or more polygons that have been checked.
 
+import ./geometry/area { Scale }
 import ./geometry/layer { Layer }
 import ./geometry/plane { Bounds, Point }
 import ./geometry/ring { Ring }
@@ -69,8 +70,9 @@ fn check_coordinates(points: [Point]) fails ZoneError {
 
 fn Zone.find_tangle(self) -> Point? {
   bounds = try @bounds()
+  scale = Scale { magnitude: bounds.magnitude(), area: @area() }
   var tangle: Point? = none
-  Layer([@rings[..]]).clip(bounds.corners(), bounds.magnitude(), piece => {
+  Layer([@rings[..]]).clip(bounds.corners(), scale, piece => {
     if piece.area.is_real() and piece.windings.any(winding => winding.turns != 1) {
       tangle = piece.inner_point
     }

@@ -10,6 +10,18 @@ import ./plane { Bounds, Point, Segment, signed_area }
 // a few hundred roundings, which also covers coordinates that were printed to 15 digits.
 const relative_error = 1e-13
 
+// A border's coordinates count as no more than this many times the width of a zone that it meets.
+// Otherwise the allowance for one that's drawn far past the map would swallow the whole zone.
+const max_border_ratio = 1e6
+
+// How large a zone is, which decides how much rounding is allowed for in its pieces.
+pub data Scale { magnitude: F64, area: F64 }
+
+// The magnitude to allow for where the zone meets borders whose coordinates reach this far.
+pub fn Scale.magnitude_beside(self, of_borders: F64) -> F64 {
+  max(@magnitude, min(of_borders, max_border_ratio * @area.abs().sqrt()))
+}
+
 pub data Area { value: F64 = 0.0, margin: F64 = 0.0 }
 
 // The area of a convex piece that was cut by lines whose coordinates reach this magnitude.

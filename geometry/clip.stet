@@ -10,13 +10,18 @@ type Piece { corners: List<Point>, borders: List<Segment> }
 
 // Returns those of the borders that pass through a convex shape. One that only touches it doesn't.
 pub fn borders_through(corners: [Point], take borders: List<Segment>) -> List<Segment> {
-  for at, start in corners {
-    edge = Segment { start, end: corners[(at + 1) % corners.size] }
-    borders.retain(border => reaches_left_of(edge, border))
+  borders.retain(border => passes_through(border, corners))
+  borders
+}
+
+pub fn passes_through(border: Segment, corners: [Point]) -> Bool {
+  var start = corners[corners.size - 1]
+  for end in corners {
+    if not reaches_left_of(Segment { start, end }, border) { return false }
+    start = end
   }
 
-  borders.retain(border => divides(border, corners))
-  borders
+  divides(border, corners)
 }
 
 // Calls `visit` with the corners of each piece. The shape has to run counterclockwise.

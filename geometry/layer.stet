@@ -1,6 +1,6 @@
 // A set of zones, indexed so that a shape can be clipped against all of them at once.
 
-import ./area { Area, is_on_line }
+import ./area { Area, Scale, is_on_line }
 import ./box_tree { BoxTree }
 import ./clip
 import ./plane { Bounds, Point, Segment, inner_point }
@@ -33,14 +33,15 @@ pub fn Layer.new(zones: [[Ring]]) -> Layer {
 }
 
 // Clips a convex, counterclockwise shape along the zones' borders, and visits each piece.
-// `magnitude` is that of the zone that the shape belongs to.
-pub fn Layer.clip(self, shape: [Point], magnitude: F64, visit: fn(Piece)) {
-  (borders, largest) = @borders_through(shape, magnitude)
+// `scale` is that of the zone that the shape belongs to.
+pub fn Layer.clip(self, shape: [Point], scale: Scale, visit: fn(Piece)) {
+  (borders, largest) = @borders_through(shape, scale.magnitude)
+  magnitude = scale.magnitude_beside(largest)
   var windings = List<Winding>()
   clip.each_piece(shape, borders, corners => {
     point = inner_point(corners)
     @find_windings(point, edit windings)
-    visit(Piece { area: Area.of_piece(corners, largest), inner_point: point, windings })
+    visit(Piece { area: Area.of_piece(corners, magnitude), inner_point: point, windings })
   })
 }
 
@@ -48,19 +49,27 @@ pub fn Layer.clip(self, shape: [Point], magnitude: F64, visit: fn(Piece)) {
 // rounding can come from.
 fn Layer.borders_through(self, shape: [Point], magnitude: F64) -> (List<Segment>, F64) {
   window = Bounds.around(shape)
+  reach = 2.0 * magnitude
   var near = List<Segment>(), largest = magnitude
   @tree.each_near(window, at => {
     ring = @members[at].ring
     first = near.size
     ring.add_edges_near(window, edit near)
 
-    // A border that only touches the shape cuts nothing, but its rounding can still put a sliver
-    // on its wrong side. The margin already covers that for a ring of about the same magnitude.
-    if ring.bounds.magnitude() <= 2.0 * magnitude { return }
-    for border in near[first..] {
+    // The margin already covers the rounding of a ring of about the same magnitude.
+    if ring.bounds.magnitude() <= reach { return }
+    for edit border in near[first..] {
+      // A border that only touches the shape cuts nothing, but its rounding can still put a sliver
+      // on its wrong side.
       if shape.any(corner => is_on_line(border, corner)) {
         largest = max(largest, border.magnitude_across())
       }
+
+      // Cutting by ends that are far away would lose the digits of the shape's own corners.
+      as_drawn = border.bounds().magnitude()
+      if as_drawn <= reach { continue }
+      border = border.trimmed(reach)
+      if clip.passes_through(border, shape) { largest = max(largest, as_drawn) }
     }
   })
 

@@ -15,6 +15,34 @@ pub fn Segment.side(self, point: Point) -> F64 {
   (@end.x - @start.x) * (point.y - @start.y) - (@end.y - @start.y) * (point.x - @start.x)
 }
 
+// Like `side`, but rounded only as coarsely as the point's own coordinates, however far away the
+// segment's ends are. It needn't be exactly 0 at those ends.
+pub fn Segment.local_side(self, point: Point) -> F64 {
+  (@end.x - @start.x) * point.y - (@end.y - @start.y) * point.x + @side_of_origin()
+}
+
+// The two products nearly cancel if the line passes near the origin, so neither may be rounded.
+fn Segment.side_of_origin(self) -> F64 {
+  product = @start.y * @end.x
+  @start.x.mul_add(@end.y, -product) - @start.y.mul_add(@end.x, -product)
+}
+
+// Moves each far end in along the line, until its x is within `reach` of 0, or its y if the segment
+// is steep. Its ends have to differ.
+pub fn Segment.trimmed(self, reach: F64) -> Segment {
+  Segment { start: @pull_in(@start, reach), end: @pull_in(@end, reach) }
+}
+
+fn Segment.pull_in(self, point: Point, reach: F64) -> Point {
+  (run, rise) = (@end.x - @start.x, @end.y - @start.y)
+  (x, y) = (point.x.clamp(-reach, reach), point.y.clamp(-reach, reach))
+  if run.abs() >= rise.abs() {
+    if x == point.x { point } else { Point { x, y: (rise * x - @side_of_origin()) / run } }
+  } else {
+    if y == point.y { point } else { Point { x: (run * y + @side_of_origin()) / rise, y } }
+  }
+}
+
 pub fn Segment.bounds(self) -> Bounds { Bounds.at(@start).union(Bounds.at(@end)) }
 
 pub fn Segment.reversed(self) -> Segment { Segment { start: @end, end: @start } }

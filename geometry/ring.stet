@@ -99,7 +99,7 @@ fn Ring.crossings(self, first: Int, last: Int, point: Point) -> Int {
   (start, end) = (@corners[first], @corners[last])
   rise = Int(end.y > point.y) - Int(start.y > point.y)
   if last - first <= 1 {
-    return if F64(rise) * Segment { start, end }.side(point) > 0.0 { rise } else { 0 }
+    return if F64(rise) * Segment { start, end }.local_side(point) > 0.0 { rise } else { 0 }
   }
 
   middle = (first + last) / 2

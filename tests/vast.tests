@@ -37,8 +37,11 @@ fn Fan.drawn_to(self, reach: F64) -> Shape {
   solid(if ends.size == 3 { ends } else { [@apex] + ends })
 }
 
+// A fan's ends aren't rounded if its reach is a whole number of this many bits.
+const exact_bits = 48
+
 // A half or a quarter of the plane.
-fn random_fan(edit rng: random.Rng) -> Fan {
+fn random_fan(edit rng: random.Rng, reach: F64) -> Fan {
   spot = Point { x: F64(rng.below(8)), y: F64(rng.below(8)) }
   (x, y) = (rng.between(1, 5), if rng.chance(0.3) { 0 } else { rng.between(1, 5) })
   first = rng.below(4)
@@ -46,7 +49,8 @@ fn random_fan(edit rng: random.Rng) -> Fan {
   if rng.chance(0.5) { return Fan { apex: spot, rays: rays[..2] } }
 
   // Rounding its far ends would move a slanted border, unless it goes through the origin.
-  Fan { apex: if y == 0 { spot } else { Point { x: 0, y: 0 } }, rays }
+  stays_put = y == 0 or reach <= F64(1 << exact_bits)
+  Fan { apex: if stays_put { spot } else { Point { x: 0, y: 0 } }, rays }
 }
 
 // Beside a vast border, a speck may be taken for touching. Whatever is found has to be right.
@@ -56,18 +60,17 @@ fn agrees_but_for_specks(actual: F64, expected: F64) -> Bool {
 
 test "it makes no difference how far past the map a target or a mask is drawn" (seed: u64) {
   var rng = random.new(seed)
+  digits = F64(rng.between(30, 1 << rng.between(6, exact_bits)))
+  reach = digits * F64(2).powi(if rng.chance(0.5) { 0 } else { rng.below(280) })
   (source, neighbor) = (random_star(edit rng), random_star(edit rng))
-  targets = List.filled_by(rng.between(0, 3), _ => random_fan(edit rng))
-  mask = List.filled_by(rng.between(0, 1), _ => random_fan(edit rng))
+  targets = List.filled_by(rng.between(0, 3), _ => random_fan(edit rng, reach))
+  mask = List.filled_by(rng.between(0, 1), _ => random_fan(edit rng, reach))
   expected = measure_by_strips(
     source,
     [neighbor] + targets.map(fan => fan.drawn_to(30)),
     mask.map(fan => fan.drawn_to(30)),
   )
 
-  // A whole number of up to 48 bits can be multiplied by a ray exactly.
-  digits = F64(rng.between(30, 1 << rng.between(6, 48)))
-  reach = digits * F64(2).powi(if rng.chance(0.5) { 0 } else { rng.below(280) })
   row = Table.measure(
     placed([source], 0, 0),
     placed([neighbor] + targets.map(fan => fan.drawn_to(reach)), 0, 0),
