@@ -47,6 +47,24 @@ test "holes that stick out or overlap are refused" {
   expect Zone.polygon([], [square]) fails :tangled(_)
 }
 
+test "a hole that's outside its own part is refused, even inside another" {
+  parts = [
+    Polygon { outline: box_corners(0, 0, 1, 1), holes: [box_corners(3, 3, 4, 4)] },
+    Polygon { outline: box_corners(2, 2, 5, 5) },
+  ]
+  expect Zone.of_parts(parts) fails :tangled(place) and place == Point { x: 3.5, y: 3.5 }
+}
+
+test "a hole that crosses itself is refused, even where it leaves the outline" {
+  bow = points([(2, 0), (5, 3), (5, 1), (2, 4)])
+  expect Zone.polygon(box_corners(0, 0, 4, 4), [bow]) fails :tangled(place) and place.x > 4.0
+}
+
+test "an outline that crosses itself is refused, even where it enters another part" {
+  bow = Polygon { outline: points([(2, 0), (5, 3), (5, 1), (2, 4)]) }
+  expect Zone.of_parts([bow, Polygon { outline: box_corners(4, 0, 8, 4) }]) fails :tangled(_)
+}
+
 test "a coordinate that can't be measured is refused" {
   bad = each(F64.nan(), F64.infinity(), -1e101)
   expect polygon([(0, 0), (1, 0), (bad, 1)]) fails :bad_coordinate(_)
