@@ -36,7 +36,7 @@ Sources and targets are known by their positions in the lists that you pass. Eac
 | `table.majority(categories)` | Gives each target the `category` with the most unmasked area, and its `share`. A category is of any type that can be a Map's key. |
 | `table.rows[source]` | The source's `overlaps`, `area`, `masked_area`, `uncovered_area` and `uncovered_fraction()`. |
 
-A zone fails with a `ZoneError`, which gives the place, if its rings cross or overlap, or a coordinate isn't a number from -1e100 to 1e100. Figures fail with a `FigureError` if there's not one for each source, a count is negative, the counts' total doesn't fit an Int, or a rate isn't finite.
+A zone fails with a `ZoneError`, which gives the place, if its rings cross or overlap, a hole isn't inside its own outline, or a coordinate isn't a number from -1e100 to 1e100. Figures fail with a `FigureError` if there's not one for each source, a count is negative, the counts' total doesn't fit an Int, or a rate isn't finite.
 
 ## What to expect
 - **Coordinates are flat.** Project longitudes and latitudes first, with a projection that keeps areas.

@@ -1,7 +1,7 @@
 // Measures what covers a source, by clipping its signed triangles along the borders of the targets
 // and the mask.
 
-import ./geometry/area { Area, Scale }
+import ./geometry/area { Area }
 import ./geometry/layer { Layer, Winding }
 import ./geometry/ring { Ring }
 import ./zone { Zone }
@@ -38,8 +38,7 @@ pub fn Surveyor.new(targets: [Zone], mask: [Zone]) -> Surveyor {
 
 pub fn Surveyor.survey(self, source: Zone) -> Survey {
   var survey = Survey {}
-  bounds = source.bounds() else return survey
-  scale = Scale { magnitude: bounds.magnitude(), area: source.area() }
+  scale = source.scale() else return survey
   for ring in source.rings {
     for triangle in ring.triangles() {
       @layer.clip(triangle.corners, scale, piece => {

@@ -15,8 +15,8 @@ pub type Zone { internal rings: List<Ring> }
 
 pub type ZoneError =
   | bad_coordinate(Point)
-  // The zone covers the ground at this point twice, or less than not at all. Its outline crosses
-  // itself, two of its parts or holes overlap, or a hole sticks out. Its area would be wrong.
+  // Near this point a ring crosses itself, two parts or holes overlap, or a hole sticks out of its
+  // own outline. The zone's area would be wrong.
   | tangled(Point)
 
 ZoneError is Shown {
@@ -45,7 +45,7 @@ pub fn Zone.rectangle(corner: Point, opposite: Point) -> Zone fails ZoneError {
 
 // A zone in several parts, such as a coast and its islands. They may touch, but not overlap.
 pub fn Zone.of_parts(parts: [Polygon]) -> Zone fails ZoneError {
-  var rings = List<Ring>()
+  var rings = List<Ring>(), part_ends = List<Size>()
   for polygon in parts {
     check_coordinates(polygon.outline)
     if Ring.of(polygon.outline, :outline) is some(ring) { rings.push(ring) }
@@ -53,10 +53,12 @@ pub fn Zone.of_parts(parts: [Polygon]) -> Zone fails ZoneError {
       check_coordinates(hole)
       if Ring.of(hole, :hole) is some(ring) { rings.push(ring) }
     }
+
+    part_ends.push(rings.size)
   }
 
   zone = Zone { rings }
-  if zone.find_tangle() is some(point) { fail :tangled(point) }
+  zone.check_tangles(part_ends)
   zone
 }
 
@@ -68,23 +70,46 @@ fn check_coordinates(points: [Point]) fails ZoneError {
   }
 }
 
-fn Zone.find_tangle(self) -> Point? {
-  bounds = try @bounds()
-  scale = Scale { magnitude: bounds.magnitude(), area: @area() }
+// Each part is given as the position at which its rings end.
+fn Zone.check_tangles(self, part_ends: [Size]) fails ZoneError {
+  scale = @scale() else return
+  check_turns(@rings, 1, scale)
+
+  // Two faults can cancel in that sum, so each part and each ring has to be sound by itself too.
+  var start = 0
+  for end in part_ends {
+    rings = @rings[start..end]
+    start = end
+    if rings.size < @rings.size { check_turns(rings, 1, scale) }
+    if rings.size == 1 { continue }
+    for at, ring in rings {
+      check_turns(rings[at..at + 1], if ring.area() < 0.0 { -1 } else { 1 }, scale)
+    }
+  }
+}
+
+// Together, the rings have to go around each place this many times, or not at all.
+fn check_turns(rings: [Ring], turns: Int, scale: Scale) fails ZoneError {
+  bounds = bounds_of(rings) else return
   var tangle: Point? = none
-  Layer([@rings[..]]).clip(bounds.corners(), scale, piece => {
-    if piece.area.is_real() and piece.windings.any(winding => winding.turns != 1) {
+  Layer([rings]).clip(bounds.corners(), scale, piece => {
+    if piece.area.is_real() and piece.windings.any(winding => winding.turns != turns) {
       tangle = piece.inner_point
     }
   })
 
-  tangle
+  if tangle is some(point) { fail :tangled(point) }
 }
 
-internal fn Zone.bounds(self) -> Bounds? {
-  var bounds = (try @rings.first()).bounds
-  for ring in @rings { bounds = bounds.union(ring.bounds) }
+fn bounds_of(rings: [Ring]) -> Bounds? {
+  var bounds = (try rings.first()).bounds
+  for ring in rings { bounds = bounds.union(ring.bounds) }
   bounds
+}
+
+// It's none if the zone has no rings.
+internal fn Zone.scale(self) -> Scale? {
+  Scale { magnitude: (try bounds_of(@rings)).magnitude(), area: @area() }
 }
 
 pub fn Zone.area(self) -> F64 { @rings.sum(ring => ring.area()) }
