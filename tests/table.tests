@@ -52,6 +52,12 @@ test "nor do they if floats can't put a corner exactly on a slanted border" {
   }
 }
 
+test "an edge that's one rounding from level doesn't capture the ground that's in line with it" {
+  target = polygon([(-5, 0), (8, 0), (2, 60.00000000000001), (1, 60)])
+  neighbor = polygon([(1, 60), (0.625, 61), (0.625, 59)])
+  expect Table.measure([neighbor], [target]).spread([100]).totals == [none]
+}
+
 test "a millimeter of overlap is found, even in large map coordinates" {
   (x, y) = (500_000.0, 6_200_000.0)
   source = box(x, y, x + 9000.0, y + 9000.0)
