@@ -1,3 +1,5 @@
+import random
+
 type Step = Int where 0 <= it <= 8
 
 fn points(pairs: [(Step, Step)]) -> List<Point> {
@@ -39,6 +41,30 @@ test "the triangles add up to the ring, however it's tangled" (pairs: List<(Step
     point = Point { x: F64(cell % 8) + 0.37, y: F64(cell / 8) + 0.6113 }
     covering = triangles.filter(triangle => triangle.holds(point))
     expect covering.sum(triangle => triangle.sign) == F64(ring.winding(point))
+  }
+}
+
+// Moves each coordinate by a rounding or two.
+fn nudged(edit rng: random.Rng, point: Point) -> Point {
+  Point { x: point.x + 2e-15 * (rng.float() - 0.5), y: point.y + 2e-15 * (rng.float() - 0.5) }
+}
+
+test "rounding doesn't change how a ring winds around a point that's level with its corners" (
+  pairs: List<(Step, Step)>,
+  seed: u64,
+) {
+  var rng = random.new(seed)
+  exact = Ring.of(points(pairs), :outline) else return
+
+  // With no area, rounding would decide which way the ring runs.
+  if exact.area() == 0.0 { return }
+  rounded = try Ring.of(points(pairs).map(corner => nudged(edit rng, corner)), :outline)
+  for cell in 0..72 {
+    point = Point { x: F64(cell % 8) + 0.37, y: F64(cell / 8) }
+    var edges = List<Segment>()
+    exact.add_edges_near(Bounds.at(point), edit edges)
+    if edges.any(edge => edge.side(point) == 0.0) { continue }
+    expect rounded.winding(nudged(edit rng, point)) == exact.winding(point)
   }
 }
 
