@@ -99,6 +99,9 @@ fn Ring.crossings(self, first: Int, last: Int, point: Point) -> Int {
   (start, end) = (@corners[first], @corners[last])
   rise = Int(end.y > point.y) - Int(start.y > point.y)
   if last - first <= 1 {
+    // Rounding decides the side of a point that's in line with an edge, even far past its end.
+    if rise == 0 or point.x > max(start.x, end.x) { return 0 }
+    if point.x < min(start.x, end.x) { return rise }
     return if F64(rise) * Segment { start, end }.local_side(point) > 0.0 { rise } else { 0 }
   }
 
