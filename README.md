@@ -51,7 +51,7 @@ A zone fails with a `ZoneError`, which gives the place, if its rings cross or ov
 ## How it works
 Each source is cut into signed triangles, which add up to it whatever its shape. Each triangle is clipped along the borders of the targets and the mask, and the pieces' signed areas are added up for each target. The table keeps those areas, and a whole-number weight for each, by which counts are divided.
 
-On one core, measuring a million squares against a million others takes about 6 s, and two shores of a million corners each take 1 to 3 s. Thousands of long, slanted edges side by side are much slower: a comb with 10,000 teeth takes 25 s. bench/main.stet times these, given the argument 1000000.
+On one core, measuring a million squares against a million others takes about 6 s, and two shores of a million corners each take 1 to 3 s. Thousands of long, slanted edges side by side are much slower: a comb with 10,000 teeth takes about 30 s. Zones that are nested on both sides, like contour bands, take cubic time: 125 bands against 125 take about 12 s. bench/main.stet times these, given the argument 1000000.
 
 ## What's proved
 The proofs start from the table. They hold whatever areas and weights it has, and don't show that those are right. Of `Table.measure`, they show just that it has a row for each source and the right number of targets.

@@ -39,8 +39,15 @@ fn island(corners: Int, radius: F64, seed: Int) -> Zone {
   }))
 }
 
-fn disk(corners: Int) -> Zone {
-  Zone.polygon(List.filled_by(corners, at => turned(0.6, 0.0, tau * F64(at) / F64(corners))))
+fn circle(corners: Int, radius: F64) -> List<Point> {
+  List.filled_by(corners, at => turned(radius, 0.0, tau * F64(at) / F64(corners)))
+}
+
+fn disk(corners: Int) -> Zone { Zone.polygon(circle(corners, 0.6)) }
+
+// Like contours. Each band's triangles cover all the bands inside it.
+fn nested_bands(count: Int) -> List<Zone> {
+  List.filled_by(count, at => Zone.polygon(circle(64, F64(at + 2)), [circle(64, F64(at + 1))]))
 }
 
 // Long, thin, slanted teeth, whose boxes all overlap.
@@ -99,6 +106,7 @@ fn main() {
   (squares, slanted, coarse) = (grid(side, 0.0), grid(side, 0.3), grid(30, 0.3))
   (shore, other_shore, round) = (island(size, 0.6, 1), island(size, 0.6, 2), disk(size))
   (teeth, ponds) = (comb(size / 100), marsh(side / 2))
+  bands = nested_bands(side / 8)
   Console.print("made the zones in {Clock.monotonic() - start}")
 
   // Two squares of side 2, turned about the same center, overlap in an octagon.
@@ -116,4 +124,5 @@ fn main() {
   time_known("comb to itself", teeth.area(), [teeth], [teeth])
   time_known("marsh to coarse grid", ponds.area(), [ponds], coarse)
   time_known("coarse grid to marsh", ponds.area(), coarse, [ponds])
+  time_known("nested bands to themselves", bands.sum(band => band.area()), bands, bands)
 }
