@@ -7,6 +7,8 @@
 - **Does a majority need more than half?** No. The category with the most area wins, and its share is reported, so a caller can ask for more.
 - **How far may a vast target or mask widen what counts as touching?** To 1e-7 of a source's width, so that it can't swallow the source. The price is that a plot whose corners were computed along a border some 1e10 times its own width can overlap it by their rounding.
 - **Should a vast source be refused?** It isn't. A target that's thinner than 1e-13 of its coordinates gets no data from it, even from wholly inside. Refusing such a map would be louder, but `Table.measure` can't fail today.
+- **Must every speck of overlap be found?** It isn't, since the allowance for touching adds up along a whole shared border. An enclave a few meters wide can have no data, if its target also shares thousands of kilometers of border with the source. If such a speck is a source's only unmasked ground, its whole count is remainder. Judging each patch by itself would need a second pass over every shared border.
+- **Does a "reusable" table have to be saved?** It serves any number of figures in one run. Its rows can be read and written out, but no call loads one back.
 
 ## Rules that must always hold
 1. Nobody is lost or counted twice: what a source gives to the targets, plus its remainder, is exactly its count.
@@ -18,7 +20,7 @@
 
 ## Other rules
 - If two shares are equally due a spare unit, rounding in their areas may decide which gets it. The same input always gives the same answer.
-- If categories tie, to within rounding, the winner is the one whose source comes first among those that reach the target.
+- If categories tie, to within rounding, the winner is the one whose source comes first among those that reach the target. The allowance adds up over sources: among a million 1 m squares on a national grid, a lead of two squares is a tie.
 - Sources may overlap each other. Each keeps its own count, and each has a full say in an average or a majority.
 - A zone may be empty or flat. As a source, its whole count is remainder, and as a target, it has no data. A ring with fewer than three corners is ignored.
 - A zone's parts and holes may touch each other, along an edge or at a point.

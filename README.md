@@ -39,12 +39,12 @@ Sources and targets are known by their positions in the lists that you pass. Eac
 A zone fails with a `ZoneError`, which gives the place, if its rings cross or overlap, a hole isn't inside its own outline, or a coordinate isn't a number from -1e100 to 1e100. Figures fail with a `FigureError` if there's not one for each source, a count is negative, the counts' total doesn't fit an Int, or a rate isn't finite.
 
 ## What to expect
-- **Coordinates are flat.** Project longitudes and latitudes first, with a projection that keeps areas.
+- **Coordinates are flat.** Project longitudes and latitudes first, with a projection that keeps areas. Any unit will do, unless it makes a zone narrower than 1e-140, where its areas are too small for floats.
 - **Touching allows for rounding.** An overlap or a gap that's thinner than about 1e-13 of the coordinates' size counts as none. That's around a micrometer on a national grid. Wider slivers, as between layers that were drawn separately, are real overlaps.
   - The size is that of the source's coordinates, or of a target's or mask's edge that meets the source, if those are larger. Such an edge widens the limit for all of that source's overlaps, but to no more than 1e-7 of the square root of its area, which is 1 mm for a district that's 10 km square. So a target or a mask may be drawn out to 1e100.
   - A source may not: draw "the rest of the world" just past the map. If its coordinates are some 1e13 times a target's width, that target gets no data from it.
-  - It's judged on a source's whole overlap with a target. A speck can be missed if the two also share a long border, or the target lies in a bay or a hole of the source. On a national grid, that's about 10 cm square for 10 km of border.
-- **Counts are rounded by largest remainder,** one source at a time. Areas are floats, so a count with more digits than they have (15 at best) is conserved, but may be more than a unit from its share by true area.
+  - It's judged on a source's whole overlap with a target. A speck can be missed if the two also share a long border, or the target lies in a bay or a hole of the source. So can a speck of unmasked ground, if the mask follows the source's border. On a national grid, that's about 10 cm square for 10 km of straight border, 50 cm for 30 km of rough shore, and 5 m for 6,000 km of it.
+- **Counts are rounded by largest remainder,** one source at a time. Areas are floats, so a count with more digits than they have (15 at best) is conserved, but may be more than a unit from its share by true area. A 300 m plot on a national grid has about 11.
 - **Targets may overlap each other,** and then divide the count on their common ground equally.
 - **A target that's wholly masked** has a count of 0 if it overlaps a source, but no average or majority. The count of a wholly masked source is all remainder.
 
