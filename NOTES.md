@@ -1,14 +1,8 @@
 # Notes
 
 ## Open questions about the spec
-- **Where does a count go if its whole source is masked?** The mask says that nobody is there, and the count says that somebody is. It's all reported as that source's remainder, so it's neither lost nor put in a place known to be empty.
-- **Does a target that meets sources only under the mask have data?** Its count is zero, since it does overlap a source and is known to be empty. Its average and its majority are no data, since there's nothing to weigh.
-- **May targets overlap each other?** Yes. Their common ground is divided equally among them for counts, since otherwise a unit would be given twice. For averages and majorities, each has all of it.
-- **Does a majority need more than half?** No. The category with the most area wins, and its share is reported, so a caller can ask for more.
-- **How far may a vast target or mask widen what counts as touching?** To 1e-7 of a source's width, so that it can't swallow the source. The price is that a plot whose corners were computed along a border some 1e10 times its own width can overlap it by their rounding.
-- **Should a vast source be refused?** It isn't. A target that's thinner than 1e-13 of its coordinates gets no data from it, even from wholly inside. Refusing such a map would be louder, but `Table.measure` can't fail today.
-- **Must every speck of overlap be found?** It isn't, since the allowance for touching adds up along a whole shared border. An enclave a few meters wide can have no data, if its target also shares thousands of kilometers of border with the source. If such a speck is a source's only unmasked ground, its whole count is remainder. Judging each patch by itself would need a second pass over every shared border.
-- **Does a "reusable" table have to be saved?** It serves any number of figures in one run. Its rows can be read and written out, but no call loads one back.
+- **Is a due worked out from the table's weights, or from the true areas?** From the weights, exactly, since that's what `spread` rounds. The two can differ by more than a billionth once a count is in the millions, or sooner on small plots far from the origin.
+- **May two levels have different kinds of label?** One call's labels are all of one type. To mix kinds, such as numbered towns and named counties, use a variant that has a case for each.
 
 ## Rules that must always hold
 1. Nobody is lost or counted twice: what a source gives to the targets, plus its remainder, is exactly its count.
@@ -17,6 +11,9 @@
 4. A target that overlaps no source has no data. It's never reported as zero.
 5. Nothing is put in a place that the mask says is empty, and such a place has no say in an average or a majority.
 6. An average is never outside the rates that it's made from.
+7. In a balanced spread too, a source's shares plus its remainder are exactly its count, and every total is exactly the sum of its parts.
+8. In a balanced spread, every share, remainder, target's total and region's total is less than one unit from its due, and never negative.
+9. Balancing never gives a source's unit to a target that it only touches, or meets only under the mask.
 
 ## Other rules
 - If two shares are equally due a spare unit, rounding in their areas may decide which gets it. The same input always gives the same answer.
@@ -24,3 +21,21 @@
 - Sources may overlap each other. Each keeps its own count, and each has a full say in an average or a majority.
 - A zone may be empty or flat. As a source, its whole count is remainder, and as a target, it has no data. A ring with fewer than three corners is ignored.
 - A zone's parts and holes may touch each other, along an edge or at a point.
+
+### The balanced spread
+- A share's or remainder's due is what it would get before rounding, and a sum's is the sum of the dues. A number is fair if it's its due rounded down or up. If the due is within a billionth of a whole number, only that number is fair.
+- These are all fair at once: each share and remainder, each target's and region's total, the sum of the remainders, and each running total over a region's members or the whole map's.
+- Targets with the same label at a level are one region. Its members are its regions at the level below, or else its targets. Regions and members are in the order of their first targets.
+- A target has no data just when it has none in `spread`, and a region just when none of its targets has any.
+- Counts are refused first, as in `spread`. Next is the first level of the wrong size. Last is the lowest level with a divided region, at the first target whose next label differs from that of an earlier target in its region.
+
+### Decided by the owner
+These are settled, with the limits that README.md gives.
+- **Where does a count go if its whole source is masked?** The mask says that nobody is there, and the count says that somebody is. It's all reported as that source's remainder, so it's neither lost nor put in a place known to be empty.
+- **Does a target that meets sources only under the mask have data?** Its count is zero, since it does overlap a source and is known to be empty. Its average and its majority are no data, since there's nothing to weigh.
+- **May targets overlap each other?** Yes. Their common ground is divided equally among them for counts, since otherwise a unit would be given twice. For averages and majorities, each has all of it.
+- **Does a majority need more than half?** No. The category with the most area wins, and its share is reported, so a caller can ask for more.
+- **How far may a vast target or mask widen what counts as touching?** To 1e-7 of a source's width, so that it can't swallow the source. The price is that a plot whose corners were computed along a border some 1e10 times its own width can overlap it by their rounding.
+- **Should a vast source be refused?** It isn't. A target that's thinner than 1e-13 of its coordinates gets no data from it, even from wholly inside. Refusing such a map would be louder, but `Table.measure` can't fail today.
+- **Must every speck of overlap be found?** It isn't, since the allowance for touching adds up along a whole shared border. An enclave a few meters wide can have no data, if its target also shares thousands of kilometers of border with the source. If such a speck is a source's only unmasked ground, its whole count is remainder. Judging each patch by itself would need a second pass over every shared border.
+- **Does a "reusable" table have to be saved?** It serves any number of figures in one run. Its rows can be read and written out, but no call loads one back.
