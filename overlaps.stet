@@ -1,7 +1,8 @@
 // The sparse table of overlaps between sources and targets.
 
-part averages, counts, majorities
+part averages, balanced, counts, majorities
 
+import ./flows { Flow, round_flows, unit }
 import ./geometry/area { Area }
 import ./survey { Survey, Surveyor }
 import ./zone { Zone }

@@ -14,5 +14,13 @@ pub fn box(left: F64, bottom: F64, right: F64, top: F64) -> Zone {
   Zone.rectangle(Point { x: left, y: bottom }, Point { x: right, y: top })
 }
 
+// Unit squares from the origin, row by row.
+pub fn unit_squares(across: Int, up: Int) -> List<Zone> {
+  List.filled_by(across * up, at => {
+    (x, y) = (F64(at % across), F64(at / across))
+    box(x, y, x + 1.0, y + 1.0)
+  })
+}
+
 // Equal, but for rounding.
 pub fn is_close(a: F64, b: F64) -> Bool { a.is_near(b, 1e-9) }
