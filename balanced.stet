@@ -5,6 +5,14 @@
 
 part of overlaps
 
+pub data RegionalSpread<Label> {
+  // These two are as in a Spread.
+  totals: List<Int?>,
+  splits: List<Split>,
+  // Each level's regions, in the order of their first targets.
+  regions: List<List<Region<Label>>>,
+}
+
 // Like `spread`, but each target's total is its due rounded down or up, as each share is. So is the
 // sum of the remainders, and each running total over the targets. Changing one source's count can
 // move the units of others.
@@ -12,18 +20,47 @@ pub fn Table.spread_balanced(self, counts: [Int]) -> Spread fails FigureError {
   @check_size(counts.size)
   check_counts(counts)
 
-  splits = @balance(counts)
+  splits = @balance(counts, List<List<Int>>())
   Spread { totals: add_up(splits, @target_count), splits }
 }
 
-fn Table.balance(self, counts: [Int]) -> List<Split> {
+// Like `spread_balanced`, but with levels of regions, smallest first. Each level has a label for
+// each target, and its regions have to lie within the next level's. Every region's total is its due
+// rounded down or up, and the running totals are now those over a region's members, or the map's.
+pub fn Table.spread_balanced_by<Label: Key + Copy>(
+  self,
+  counts: [Int],
+  levels: [List<Label>],
+) -> RegionalSpread<Label> fails FigureError | LevelError {
+  @check_size(counts.size)
+  check_counts(counts)
+  check_levels(levels, @target_count)
+
+  splits = @balance(counts, levels)
+  totals = add_up(splits, @target_count)
+  regions = levels.map(labels => add_up_regions(labels, totals))
+  RegionalSpread { totals, splits, regions }
+}
+
+// A target or a region.
+data Member { first_target: Size, node: Size }
+
+fn Table.balance<Label: Key + Copy>(self, counts: [Int], levels: [List<Label>]) -> List<Split> {
   // The first nodes are the targets, and the first flows are each source's shares and remainder.
   var network = Network { dues: List.filled(@target_count, i128(0)) }
   outside = network.add_node()
   for source, row in @rows { network.add_source(row, counts[source], outside) }
 
-  targets = List.filled_by(@target_count, target => Size(target))
-  _ = network.add_sum(targets + [outside])
+  var members = List.filled_by(@target_count, at => Member { first_target: at, node: at })
+  for labels in levels {
+    groups = members.group_by(member => labels[member.first_target])
+    members = groups.map((_, group) => Member {
+      first_target: group[0].first_target,
+      node: network.add_sum(group.map(member => member.node)),
+    })
+  }
+
+  _ = network.add_sum(members.map(member => member.node) + [outside])
 
   rounded = round_flows(network.flows, network.dues.size)
   var splits = List<Split>(), start = 0

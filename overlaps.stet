@@ -4,6 +4,7 @@ part averages, balanced, counts, majorities
 
 import ./flows { Flow, round_flows, unit }
 import ./geometry/area { Area }
+import ./regions { LevelError, Region, add_up_regions, check_levels }
 import ./survey { Survey, Surveyor }
 import ./zone { Zone }
 

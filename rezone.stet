@@ -4,6 +4,7 @@ pub module
 
 import ./geometry/plane
 import ./overlaps
+import ./regions
 import ./zone
 
 // Coordinates are in a flat plane, so project longitudes and latitudes first.
@@ -21,3 +22,7 @@ pub type Spread = overlaps.Spread
 pub type Split = overlaps.Split
 pub type Share = overlaps.Share
 pub type Majority<Category> = overlaps.Majority<Category>
+
+pub type RegionalSpread<Label> = overlaps.RegionalSpread<Label>
+pub type Region<Label> = regions.Region<Label>
+pub type LevelError = regions.LevelError
