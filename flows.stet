@@ -25,10 +25,13 @@ pub fn round_flows(flows: [Flow], node_count: Size) -> List<Int> {
 
   // A fixed rule for a free choice would favor the same kind of flow all over the network.
   var rng = random.new(0)
-  var partners = List.filled(2 * flows.size, 0), cycle = List<Step>()
+
+  // Most of the time goes on waiting for these lists, so their items are small.
+  ends = flows.map(flow => [u32(flow.from), u32(flow.to)])
+  var partners = List.filled(2 * flows.size, u32(0)), cycle = List<Step>()
   var digit = 1
   while digit < unit {
-    pair_ends(flows, node_count, edit partners, at => (fractions[at] & digit) != 0)
+    pair_ends(ends, node_count, edit partners, at => (fractions[at] & digit) != 0)
     for first in 0..flows.size {
       if (fractions[first] & digit) == 0 { continue }
       trace_cycle(first, partners, edit cycle)
@@ -48,18 +51,18 @@ pub fn round_flows(flows: [Flow], node_count: Size) -> List<Int> {
 }
 
 // It's -1 if a fraction has to be rounded down, 1 if up, and 0 if either will do.
-fn pull_on(fraction: Int, reach: Int) -> Int {
+fn pull_on(fraction: Int, reach: Int) -> i8 {
   if fraction <= reach { -1 } else if unit - fraction <= reach { 1 } else { 0 }
 }
 
 // Gives each end of a chosen flow a partner, which is another such end at the same node. Flow k
 // starts at end 2k and finishes at end 2k + 1.
-fn pair_ends(flows: [Flow], node_count: Size, edit partners: [Int], is_chosen: fn(Int) -> Bool) {
-  var waiting = List<Size?>.filled(node_count, none)
-  for at, flow in flows {
+fn pair_ends(ends: [[u32; 2]], node_count: Size, edit partners: [u32], is_chosen: fn(Int) -> Bool) {
+  var waiting = List<u32?>.filled(node_count, none)
+  for at, nodes in ends {
     if not is_chosen(at) { continue }
-    for side, node in [flow.from, flow.to] {
-      end = 2 * at + side
+    for side, node in nodes {
+      end = u32(2 * at + side)
       if waiting[node].take() is some(other) {
         partners[end] = other
         partners[other] = end
@@ -72,9 +75,9 @@ fn pair_ends(flows: [Flow], node_count: Size, edit partners: [Int], is_chosen: f
   if waiting.any(end => end is not none) { panic("each node's flows add up to a whole number") }
 }
 
-fn trace_cycle(first: Size, partners: [Int], edit cycle: List<Step>) {
+fn trace_cycle(first: Size, partners: [u32], edit cycle: List<Step>) {
   cycle.clear()
-  var end = 2 * first
+  var end: Int = 2 * first
   loop {
     cycle.push(Step { flow: end / 2, sign: if end % 2 == 0 { 1 } else { -1 } })
     end = partners[end ^ 1]

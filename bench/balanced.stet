@@ -59,11 +59,16 @@ fn main() {
   single = Table.measure([square(0, 0, F64(side))], targets)
 
   var rng = random.new(2)
+  shuffled = Table.measure(
+    rng.sample(grid(side, 0.3, 0.45), targets.size),
+    rng.sample(targets, targets.size),
+  )
   cases = targets.map(_ => rng.below(5))
   columns = List.filled_by(targets.size, target => target % side)
   by_column: List<List<Int>> = [columns, columns.map(column => column % 7)]
   for levels in [List<List<Int>>(), by_column, scattered_levels(targets.size)] {
     time("grid to shifted grid", shifted, cases, levels)
+    time("the same, shuffled", shuffled, cases, levels)
     time("one source to grid", single, [targets.size / 3], levels)
   }
 }
