@@ -17,11 +17,15 @@ pub data RegionalSpread<Label> {
 // sum of the remainders, and each running total over the targets. Changing one source's count can
 // move the units of others.
 pub fn Table.spread_balanced(self, counts: [Int]) -> Spread fails FigureError {
+  claim succeeds == @can_spread(counts)
+  claim if succeeds { @divides_fairly(counts, result.splits) }
+  claim if succeeds { @gives_only_to_ground(result.splits) }
+  claim if succeeds { @adds_up(counts, result.splits, result.totals) }
+
   @check_size(counts.size)
   check_counts(counts)
 
-  splits = @balance(counts, List<List<Int>>())
-  Spread { totals: add_up(splits, @target_count), splits }
+  @balance(counts, List<List<Int>>())
 }
 
 // Like `spread_balanced`, but with levels of regions, smallest first. Each level has a label for
@@ -32,20 +36,54 @@ pub fn Table.spread_balanced_by<Label: Key + Copy>(
   counts: [Int],
   levels: [List<Label>],
 ) -> RegionalSpread<Label> fails FigureError | LevelError {
+  claim succeeds == (@can_spread(counts) and are_sound_levels(levels, @target_count))
+  claim if succeeds { @divides_fairly(counts, result.splits) }
+  claim if succeeds { @gives_only_to_ground(result.splits) }
+  claim if succeeds { @adds_up(counts, result.splits, result.totals) }
+  claim if succeeds {
+    result.regions.size == levels.size and every level, labels in levels {
+      are_regions_of(result.regions[level], labels, result.totals)
+    }
+  }
+
   @check_size(counts.size)
   check_counts(counts)
   check_levels(levels, @target_count)
 
-  splits = @balance(counts, levels)
-  totals = add_up(splits, @target_count)
+  Spread { totals, splits } = @balance(counts, levels)
   regions = levels.map(labels => add_up_regions(labels, totals))
   RegionalSpread { totals, splits, regions }
+}
+
+// The rounding isn't proved, so its answer is checked.
+fn Table.balance<Label: Key + Copy>(self, counts: [Int], levels: [List<Label>]) -> Spread {
+  proved require @can_spread(counts)
+  claim @divides_fairly(counts, result.splits)
+  claim @gives_only_to_ground(result.splits)
+  claim @adds_up(counts, result.splits, result.totals)
+
+  splits = @round_together(counts, levels)
+  for source, split in splits {
+    if not split.is_rounding_of(@rows[source], counts[source]) {
+      panic("each source's count is divided fairly")
+    }
+  }
+
+  prove splits.sum(split => split.given()) + splits.sum(split => split.remainder) == counts.sum()
+  prove every split in splits { split.remainder >= 0 }
+  Spread { totals: add_up(splits, @target_count), splits }
 }
 
 // A target or a region.
 data Member { first_target: Size, node: Size }
 
-fn Table.balance<Label: Key + Copy>(self, counts: [Int], levels: [List<Label>]) -> List<Split> {
+fn Table.round_together<Label: Key + Copy>(
+  self,
+  counts: [Int],
+  levels: [List<Label>],
+) -> List<Split> {
+  claim result.size == @rows.size
+
   // The first nodes are the targets, and the first flows are each source's shares and remainder.
   var network = Network { dues: List.filled(@target_count, i128(0)) }
   outside = network.add_node()

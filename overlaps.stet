@@ -1,10 +1,12 @@
 // The sparse table of overlaps between sources and targets.
 
-part averages, balanced, counts, majorities
+part averages, balanced, counts, fairness, majorities
 
 import ./flows { Flow, round_flows, unit }
 import ./geometry/area { Area }
-import ./regions { LevelError, Region, add_up_regions, check_levels }
+import ./regions {
+  LevelError, Region, add_up_regions, are_regions_of, are_sound_levels, check_levels,
+}
 import ./survey { Survey, Surveyor }
 import ./zone { Zone }
 
