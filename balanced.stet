@@ -21,11 +21,13 @@ pub fn Table.spread_balanced(self, counts: [Int]) -> Spread fails FigureError {
   claim if succeeds { @divides_fairly(counts, result.splits) }
   claim if succeeds { @gives_only_to_ground(result.splits) }
   claim if succeeds { @adds_up(counts, result.splits, result.totals) }
+  claim if succeeds { @is_fair_to_targets(counts, result.totals) }
 
   @check_size(counts.size)
   check_counts(counts)
 
-  @balance(counts, List<List<Int>>())
+  balanced = @balance(counts, List<List<Int>>())
+  Spread { totals: balanced.totals, splits: balanced.splits }
 }
 
 // Like `spread_balanced`, but with levels of regions, smallest first. Each level has a label for
@@ -40,9 +42,11 @@ pub fn Table.spread_balanced_by<Label: Key + Copy>(
   claim if succeeds { @divides_fairly(counts, result.splits) }
   claim if succeeds { @gives_only_to_ground(result.splits) }
   claim if succeeds { @adds_up(counts, result.splits, result.totals) }
+  claim if succeeds { @is_fair_to_targets(counts, result.totals) }
   claim if succeeds {
     result.regions.size == levels.size and every level, labels in levels {
       are_regions_of(result.regions[level], labels, result.totals)
+        and result.regions[level].all(region => @is_fair_to_region(counts, labels, region))
     }
   }
 
@@ -50,17 +54,24 @@ pub fn Table.spread_balanced_by<Label: Key + Copy>(
   check_counts(counts)
   check_levels(levels, @target_count)
 
-  Spread { totals, splits } = @balance(counts, levels)
-  regions = levels.map(labels => add_up_regions(labels, totals))
-  RegionalSpread { totals, splits, regions }
+  @balance(counts, levels)
 }
 
 // The rounding isn't proved, so its answer is checked.
-fn Table.balance<Label: Key + Copy>(self, counts: [Int], levels: [List<Label>]) -> Spread {
-  proved require @can_spread(counts)
+fn Table.balance<Label: Key + Copy>(
+  self,
+  counts: [Int],
+  levels: [List<Label>],
+) -> RegionalSpread<Label> {
+  proved require @can_spread(counts) and levels.all(labels => labels.size == @target_count)
   claim @divides_fairly(counts, result.splits)
   claim @gives_only_to_ground(result.splits)
   claim @adds_up(counts, result.splits, result.totals)
+  claim @is_fair_to_targets(counts, result.totals)
+  claim result.regions.size == levels.size and every level, labels in levels {
+    are_regions_of(result.regions[level], labels, result.totals)
+      and result.regions[level].all(region => @is_fair_to_region(counts, labels, region))
+  }
 
   splits = @round_together(counts, levels)
   for source, split in splits {
@@ -71,7 +82,11 @@ fn Table.balance<Label: Key + Copy>(self, counts: [Int], levels: [List<Label>]) 
 
   prove splits.sum(split => split.given()) + splits.sum(split => split.remainder) == counts.sum()
   prove every split in splits { split.remainder >= 0 }
-  Spread { totals: add_up(splits, @target_count), splits }
+  totals = add_up(splits, @target_count)
+  regions = levels.map(labels => add_up_regions(labels, totals))
+  spread = RegionalSpread { totals, splits, regions }
+  if not @has_fair_totals(spread, counts, levels) { panic("each total is within one of its due") }
+  spread
 }
 
 // A target or a region.

@@ -20,3 +20,14 @@ test "the check of a split rejects a lost unit, an unfair part and a wrong targe
   expect not split_of([(0, 1), (1, 1), (2, 1)], 5).is_rounding_of(row, 8)
   expect not split_of([(0, 1), (1, 1), (1, 2)], 4).is_rounding_of(row, 8)
 }
+
+test "the check of totals rejects a target or a region that's a whole unit from its due" {
+  // Each target is due a half, and each region 1.
+  table = Table.measure([strip(0, 4)], List.filled_by(4, at => strip(F64(at), F64(at + 1))))
+  levels: List<List<Int>> = [[0, 0, 1, 1]]
+  (given, is_fair) =
+    each(([1, 0, 0, 1], true), ([2, -1, 0, 1], false), ([1, 1, 0, 1], false), ([1, 0, 0, 0], false))
+  totals = given.map(total => some(total))
+  spread = RegionalSpread { totals, splits: [], regions: [add_up_regions(levels[0], totals)] }
+  expect table.has_fair_totals(spread, [2], levels) == is_fair
+}
