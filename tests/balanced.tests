@@ -32,6 +32,12 @@ test "the largest count is halved to the unit" {
   expect spread.splits[0].remainder == 0
 }
 
+test "a due that's whole by true area stays whole, though its weight was rounded" {
+  table = Table.measure([box(0, 0, 7, 1)], [box(0, 0, 1, 1), box(1, 0, 3, 1)])
+  seventh = 14_285_714_285_715 + each(0..100)
+  expect table.spread_balanced([7 * seventh]).totals == [seventh, 2 * seventh]
+}
+
 test "balancing gives nothing to a target that's only touched, or only met under the mask" {
   lake = box(0, 0, 1, 30)
   strips = List.filled_by(30, at => box(0, F64(at), 4, F64(at + 1)))
