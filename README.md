@@ -24,6 +24,49 @@ fn main() {
 
 That prints `400 people`, `no data` and `400 outside`. demo/main.stet goes on to a mask, an average and a majority.
 
+## Which spread to choose
+A share's *due* is what it would get before rounding, and a sum's is the sum of the dues. Both spreads round each share up or down, and lose nobody.
+
+**Choose `spread`** if counts are large, or if each source's split has to depend on its own count alone. It's also much faster. But it rounds each source by itself, so the errors can add up: a road that's due a tenth of a case from each of 150 districts gets none.
+
+**Choose the balanced spread** for small counts, such as cases of a disease, or if you publish subtotals. All of these are then their dues rounded down or up, at once:
+- Each share and each remainder.
+- Each target's total, and the sum of the remainders.
+- Each region's total, at every level.
+- The running total over the first one, two, three and so on of a region's members, or of the whole map's, so that spare units can't pile up at one end.
+
+A due that's within a billionth of a whole number gets just that number. The same input always gives the same answer.
+
+**Warning: in the balanced spread, changing one source's count can move units of other sources,** even far across the map. So can changing the levels, or the order of the zones. Don't read a difference of one between two runs as a real change.
+
+### Regions
+```stet
+import geo/rezone { Point, Table, Zone }
+
+fn strip(left: Int, right: Int) -> Zone {
+  Zone.rectangle(Point { x: F64(left), y: 0 }, Point { x: F64(right), y: 1 })
+}
+
+fn main() {
+  table = Table.measure([strip(0, 6)], List.filled_by(6, at => strip(at, at + 1)))
+  towns: List<Text> = ["Ash", "Ash", "Elm", "Elm", "Oak", "Oak"]
+  counties: List<Text> = ["West", "West", "West", "West", "East", "East"]
+
+  cases = table.spread_balanced_by([3], [towns, counties])
+  for level in cases.regions {
+    for region in level {
+      Console.print("{region.label}: " + (region.total.map(count => "{count}") else "no data"))
+    }
+  }
+}
+```
+
+Each square is due half a case. That prints `Ash: 1`, `Elm: 1`, `Oak: 1`, `West: 2` and `East: 1`.
+
+Give any number of levels, smallest first. A level has one label for each target, and targets with the same label are one region, wherever they are in the list. A label is of any type that a category can be. One call's levels share that type, so use a variant to mix kinds, as in `type Place = town(Int) | county(Text)`.
+
+A region's members are its regions at the level below or, at the first level, its targets. The map's are the last level's regions or, without levels, the targets. Members and regions are in the order of their first targets. A region has no data just when none of its targets has any.
+
 ## Calls
 Sources and targets are known by their positions in the lists that you pass. Each list of figures has one item for each source, and each answer has one for each target, which is `none` for no data.
 
@@ -32,11 +75,15 @@ Sources and targets are known by their positions in the lists that you pass. Eac
 | `Zone.polygon(outline, holes)`, `Zone.rectangle(corner, opposite)`, `Zone.of_parts(polygons)` | Makes a zone. Holes are optional. Rings may run either way, and may be closed or not. |
 | `Table.measure(sources, targets, mask)` | Measures every overlap, once. The mask is an optional list of zones that are known to be empty. |
 | `table.spread(counts)` | Divides whole counts by unmasked area. `totals` has each target's count, and `splits` has each source's `shares` and `remainder`. |
+| `table.spread_balanced(counts)` | Like `spread`, but rounds all the sources together. |
+| `table.spread_balanced_by(counts, levels)` | Balances regions too. Beside `totals` and `splits`, `regions[level]` has each region's `label` and `total`. |
 | `table.average(rates)` | Gives each target its sources' mean rate, weighted by unmasked area. Ground that no source covers doesn't count. |
 | `table.majority(categories)` | Gives each target the `category` with the most unmasked area, and its `share`. A category is of any type that can be a Map's key. |
 | `table.rows[source]` | The source's `overlaps`, `area`, `masked_area`, `uncovered_area` and `uncovered_fraction()`. |
 
 A zone fails with a `ZoneError`, which gives the place, if its rings cross or overlap, a hole isn't inside its own outline, or a coordinate isn't a number from -1e100 to 1e100. Figures fail with a `FigureError` if there's not one for each source, a count is negative, the counts' total doesn't fit an Int, or a rate isn't finite.
+
+Levels are checked after the counts, and fail with a `LevelError`. It's `:wrong_size(level)` for the first level that hasn't one label for each target. Otherwise it's `:not_nested(level, target)` for the lowest level that has a region divided at the next, with the first target whose next label differs from that of an earlier one in its region. Positions count from 0.
 
 ## What to expect
 - **Coordinates are flat.** Project longitudes and latitudes first, with a projection that keeps areas. Any unit will do, unless it makes a zone narrower than 1e-140, where its areas are too small for floats.
@@ -44,7 +91,8 @@ A zone fails with a `ZoneError`, which gives the place, if its rings cross or ov
   - The size is that of the source's coordinates, or of a target's or mask's edge that meets the source, if those are larger. Such an edge widens the limit for all of that source's overlaps, but to no more than 1e-7 of the square root of its area, which is 1 mm for a district that's 10 km square. So a target or a mask may be drawn out to 1e100.
   - A source may not: draw "the rest of the world" just past the map. If its coordinates are some 1e13 times a target's width, that target gets no data from it.
   - It's judged on a source's whole overlap with a target. A speck can be missed if the two also share a long border, or the target lies in a bay or a hole of the source. So can a speck of unmasked ground, if the mask follows the source's border. On a national grid, that's about 10 cm square for 10 km of straight border, 50 cm for 30 km of rough shore, and 5 m for 6,000 km of it.
-- **Counts are rounded by largest remainder,** one source at a time. Areas are floats, so a count with more digits than they have (15 at best) is conserved, but may be more than a unit from its share by true area. A 300 m plot on a national grid has about 11.
+- **`spread` rounds by largest remainder,** one source at a time.
+- **Dues come from the table's weights,** in both spreads. Areas are floats, so a count with more digits than they have (15 at best) is conserved, but may be more than a unit from its share by true area. A 300 m plot on a national grid has about 11.
 - **Targets may overlap each other,** and then divide the count on their common ground equally.
 - **A target that's wholly masked** has a count of 0 if it overlaps a source, but no average or majority. The count of a wholly masked source is all remainder.
 
@@ -52,6 +100,8 @@ A zone fails with a `ZoneError`, which gives the place, if its rings cross or ov
 Each source is cut into signed triangles, which add up to it whatever its shape. Each triangle is clipped along the borders of the targets and the mask, and the pieces' signed areas are added up for each target. The table keeps those areas, and a whole-number weight for each, by which counts are divided.
 
 On one core, measuring a million squares against a million others takes about 6 s, and two shores of a million corners each take 1 to 3 s. Thousands of long, slanted edges side by side are much slower: a comb with 10,000 teeth takes about 30 s. Zones that are nested on both sides, like contour bands, take cubic time: 125 bands against 125 take about 12 s. bench/main.stet times these, given the argument 1000000.
+
+The balanced spread treats the dues as flows in a network, from the sources through the targets to each running total. It rounds them a binary digit at a time, by sending amounts around cycles. Balancing 100,000 squares over 100,000 others that each overlap four takes about 1 s, or 2 to 3 s with 20 levels. One source over 100,000 targets takes under 1 s. bench/balanced.stet times these, given the argument 100000.
 
 ## What's proved
 The proofs start from the table. They hold whatever areas and weights it has, and don't show that those are right. Of `Table.measure`, they show just that it has a row for each source and the right number of targets.
@@ -63,23 +113,36 @@ For every table and every list of counts:
 - A target's count is no data exactly when the table lists no overlap for it.
 - `spread` never panics, and only refuses the lists that are described above.
 
+For every call of a balanced spread that doesn't panic:
+- Only the counts and levels that are described above are refused.
+- Each target's total is the sum of its shares.
+- Each level lists one region for each of its labels. A region's total is the sum of its targets', and it has no data exactly when none of them has any.
+- The answer has passed the checks under "What's checked at run time". The rounding itself isn't proved.
+
 For every call of `average` or `majority` that doesn't panic:
 - Only the lists that are described above are refused.
 - A target has no data exactly when the table lists no unmasked ground for it.
 - An average is the mean, in floating point, over all the unmasked ground that the table lists for its target, and no other. It's never NaN, and never outside the rates of the sources that have that ground.
 - A majority's winner is the category of one of those sources. It has the most of that ground, or is short of the most by no more than the table's allowance for rounding.
 
-For majorities, those are proved with Ints as the categories.
+For majorities and regions, those are proved with Ints as the categories and labels.
 
 ## What's only tested
 - **The areas and weights in the table,** and so that counts, averages and majorities follow the true areas. All of them are compared with a separate, slow way of measuring, on random maps that are also turned and moved. The maps have many sources, masks, holes, several parts and long outlines.
 - **That zones which only touch exchange nothing.** Overlaps and gaps are tried at 0.6 and 1.5 times the limit above, and small zones along very long borders.
 - **How wide the allowance for a tie is,** which category wins a tie, and the winner's `share`.
-- That spare units go to the largest fractions.
+- **That a balanced spread's running totals and sum of remainders are fair, and the rule of a billionth.** Random maps and levels are judged by the whole definition, in exact fractions.
+- That `spread` gives spare units to the largest fractions.
+- The order of regions, and which refusal a balanced spread gives.
 - Which zones are refused.
-- That making zones, measuring, `average` and `majority` don't panic.
+- That making zones, measuring, balancing, `average` and `majority` don't panic.
 
-test/large_maps.sh checks the total areas and counts of maps with 100,000 zones or corners.
+test/large_maps.sh checks the total areas and counts of maps with 100,000 zones or corners, and test/large_balanced.sh checks balanced totals at that size.
 
 ## What's checked at run time
 As a table is made, it's checked that its overlaps name only its own targets, and that their unmasked areas are finite.
+
+Every balanced spread checks these rules, and would panic rather than break one:
+- A source's shares plus its remainder are exactly its count, so the totals and the remainders add up to all the counts.
+- Each share, remainder, target's total and region's total is less than one unit from what the table's weights make it due, so none is negative.
+- A source has shares in just the targets that the table lists for it, so a target has no data exactly when it has none in `spread`. An overlap that the table records as wholly masked gets 0.
