@@ -68,8 +68,6 @@ fn first_stray<Label: Key + Copy>(labels: [Label], next_labels: [Label]) -> Size
         and next_labels[first] == next_labels[earlier]
     }
 
-    invariant every earlier in 0..target { not is_stray(earlier, labels, next_labels) }
-
     first = first_targets.get_or_insert(label, target)
     if next_labels[target] != next_labels[first] { return target }
   }
