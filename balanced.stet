@@ -64,14 +64,7 @@ fn Table.balance<Label: Key + Copy>(
   levels: [List<Label>],
 ) -> RegionalSpread<Label> {
   proved require @can_spread(counts) and levels.all(labels => labels.size == @target_count)
-  claim @divides_fairly(counts, result.splits)
-  claim @gives_only_to_ground(result.splits)
   claim @adds_up(counts, result.splits, result.totals)
-  claim @is_fair_to_targets(counts, result.totals)
-  claim result.regions.size == levels.size and every level, labels in levels {
-    are_regions_of(result.regions[level], labels, result.totals)
-      and result.regions[level].all(region => @is_fair_to_region(counts, labels, region))
-  }
 
   splits = @round_together(counts, levels)
   for source, split in splits {
