@@ -101,7 +101,7 @@ Each source is cut into signed triangles, which add up to it whatever its shape.
 
 On one core, measuring a million squares against a million others takes about 6 s, and two shores of a million corners each take 1 to 3 s. Thousands of long, slanted edges side by side are much slower: a comb with 10,000 teeth takes about 30 s. Zones that are nested on both sides, like contour bands, take cubic time: 125 bands against 125 take about 12 s. bench/main.stet times these, given the argument 1000000.
 
-The balanced spread treats the dues as flows in a network, from the sources through the targets to each running total. It rounds them a binary digit at a time, by sending amounts around cycles. Balancing 100,000 squares over 100,000 others that each overlap four takes about 1 s, or 2 to 3 s with 20 levels. One source over 100,000 targets takes under 1 s. bench/balanced.stet times these, given the argument 100000.
+The balanced spread treats the dues as flows in a network, from the sources through the targets to each running total. It rounds them a binary digit at a time, by sending amounts around cycles. Balancing 100,000 squares over 100,000 others that each overlap four takes about 1 s, or 2 to 3 s with 20 levels. One source over 100,000 targets takes under 1 s. Half a million squares take 10 to 20 s and about 1 GB. bench/balanced.stet times these, given the argument 100000.
 
 ## What's proved
 The proofs start from the table. They hold whatever areas and weights it has, and don't show that those are right. Of `Table.measure`, they show just that it has a row for each source and the right number of targets.
