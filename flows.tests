@@ -48,3 +48,14 @@ test "small flows are rounded up about as often as they're due, wherever they're
 
   expect 70 <= round_flows(flows, 801).chunks(2).map(pair => pair[small]).sum() <= 130
 }
+
+test "flows that are nearly whole become whole, though together they're most of a unit off" {
+  var rng = random.new(each(0..50))
+  nearly_five = List.filled_by(8, _ => {
+    i128(5) * unit + rng.between(unit / 11, unit / 10) * if rng.chance(0.5) { 1 } else { -1 }
+  })
+
+  amounts = nearly_five + [i128(47) * unit - nearly_five.sum()]
+  flows = amounts.map(amount => Flow { from: 0, to: 1, amount })
+  expect round_flows(flows, 2) == [5, 5, 5, 5, 5, 5, 5, 5, 7]
+}
