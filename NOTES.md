@@ -1,12 +1,11 @@
 # Notes
 
 ## Open questions about the spec
-- **Is a due worked out from the table's weights, or from the true areas?** From the weights, exactly, since that's what `spread` rounds. The two can differ by more than a billionth once a count is in the millions, or sooner on small plots far from the origin.
-- **May two levels have different kinds of label?** One call's labels are all of one type. To mix kinds, such as numbered towns and named counties, use a variant that has a case for each.
+- **Where does a count go if dropping slivers leaves its source no target that's due anything?** It's all remainder, since a sliver gives its target nothing, nobody may be lost, and nothing goes under the mask. That includes a source that's smaller than the minimum, even wholly inside a target. Its uncovered fraction is 1, like a wholly masked source's, even if its uncovered area is 0.
 
 ## Rules that must always hold
 1. Nobody is lost or counted twice: what a source gives to the targets, plus its remainder, is exactly its count.
-2. Each target gets its fair share of a source by area, to within one unit, and never a negative one.
+2. Each target gets its fair share of a source by area, to within one unit, and never a negative one. Where slivers were dropped, that share includes its part of what they were due.
 3. Zones that only touch, along a border or at a corner, exchange nothing.
 4. A target that overlaps no source has no data. It's never reported as zero.
 5. Nothing is put in a place that the mask says is empty, and such a place has no say in an average or a majority.
@@ -14,6 +13,8 @@
 7. In a balanced spread too, a source's shares plus its remainder are exactly its count, and every total is exactly the sum of its parts.
 8. In a balanced spread, every share, remainder, target's total and region's total is less than one unit from its due, and never negative.
 9. Balancing never gives a source's unit to a target that it only touches, or meets only under the mask.
+10. A sliver that's dropped gives its target nothing, and has no say in an average or a majority.
+11. A source without slivers keeps exactly the dues that it had, so a minimum of 0 changes no answer.
 
 ## Other rules
 - If two shares are equally due a spare unit, rounding in their areas may decide which gets it. The same input always gives the same answer.
@@ -29,6 +30,10 @@
 - A target has no data just when it has none in `spread`, and a region just when none of its targets has any.
 - Counts are refused first, as in `spread`. Next is the first level of the wrong size. Last is the lowest level with a divided region, at the first target whose next label differs from that of an earlier target in its region.
 
+### Dropping slivers
+- A source's uncovered ground is judged by its `uncovered_area`, which is all its patches together, without the masked ones.
+- A minimum of -0 is 0. One of minus infinity is refused as not finite.
+
 ### Decided by the owner
 These are settled, with the limits that README.md gives.
 - **Where does a count go if its whole source is masked?** The mask says that nobody is there, and the count says that somebody is. It's all reported as that source's remainder, so it's neither lost nor put in a place known to be empty.
@@ -39,3 +44,5 @@ These are settled, with the limits that README.md gives.
 - **Should a vast source be refused?** It isn't. A target that's thinner than 1e-13 of its coordinates gets no data from it, even from wholly inside. Refusing such a map would be louder, but `Table.measure` can't fail today.
 - **Must every speck of overlap be found?** It isn't, since the allowance for touching adds up along a whole shared border. An enclave a few meters wide can have no data, if its target also shares thousands of kilometers of border with the source. If such a speck is a source's only unmasked ground, its whole count is remainder. Judging each patch by itself would need a second pass over every shared border.
 - **Does a "reusable" table have to be saved?** It serves any number of figures in one run. Its rows can be read and written out, but no call loads one back.
+- **Is a due worked out from the table's weights, or from the true areas?** From the weights, exactly, since that's what `spread` rounds. The two can differ by more than a billionth once a count is in the millions, or sooner on small plots far from the origin.
+- **May two levels have different kinds of label?** One call's labels are all of one type. To mix kinds, such as numbered towns and named counties, use a variant that has a case for each.
