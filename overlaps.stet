@@ -1,6 +1,6 @@
 // The sparse table of overlaps between sources and targets.
 
-part averages, balanced, counts, fairness, majorities
+part averages, balanced, counts, fairness, majorities, slivers
 
 import ./flows { Flow, round_flows, unit }
 import ./geometry/area { Area }
@@ -10,8 +10,8 @@ import ./regions {
 import ./survey { Survey, Surveyor }
 import ./zone { Zone }
 
-// A source's weights add up to about this, which keeps all the digits of its areas. Weights are
-// whole numbers so that counts can be divided exactly.
+// As measured, a source's weights add up to about this, which keeps all the digits of its areas.
+// Weights are whole numbers so that counts can be divided exactly.
 const full_weight = 1 << 52
 
 // It keeps no polygons, and can carry any number of figures from the sources to the targets.
@@ -88,7 +88,7 @@ pub fn Row.total_weight(self) -> Int {
 }
 
 // How much of the source's unmasked ground is outside every target, from 0 to 1. It's 1 if the
-// source has no such ground.
+// source has no such ground, or if all that it had in the targets was dropped as slivers.
 pub fn Row.uncovered_fraction(self) -> F64 { F64(@uncovered_weight) / F64(@total_weight()) }
 
 // True if the source has unmasked ground in the target.

@@ -17,6 +17,7 @@ pub type Table = overlaps.Table
 pub type Row = overlaps.Row
 pub type Overlap = overlaps.Overlap
 pub type FigureError = overlaps.FigureError
+pub type MinimumError = overlaps.MinimumError
 
 pub type Spread = overlaps.Spread
 pub type Split = overlaps.Split
