@@ -142,6 +142,16 @@ test "everything is fair on a masked map of zones that overlap each other" (seed
   expect_balanced(table, counts, random_levels(edit rng, targets.size))
 }
 
+test "everything is fair once slivers are dropped" (seed: u64) {
+  var rng = random.new(seed)
+  sources = random_stars(edit rng, 9, 0.3)
+  targets = random_stars(edit rng, 9, 0.3)
+  mask = random_stars(edit rng, 2, 0.3)
+  table = Table.measure(sources, targets, mask).without_slivers(5.0 * rng.float())
+  counts = random_counts(edit rng, table)
+  expect_balanced(table, counts, random_levels(edit rng, targets.size))
+}
+
 // A whole number from 0 to 6, or one that's a hair off.
 fn near_grid_line(edit rng: random.Rng) -> F64 {
   F64(rng.below(7)) + [0.0, 0.0, 0.0, 1e-9, -1e-9, 5e-9][rng.below(6)]

@@ -19,22 +19,35 @@ fn expect_figures_agree(edit rng: random.Rng, drawing: Drawing) {
       placed(drawing.targets, angle, offset),
       placed(drawing.mask, angle, offset),
     )
-    expect table.rows.size == model.size and table.target_count == drawing.targets.size
-    for source, row in table.rows { expect_row_agrees(row, model[source]) }
+    expect_table_agrees(edit rng, table, model, drawing.targets.size)
 
-    counts = model.map(_ => rng.below(Int(10).pow(rng.between(0, 9))))
-    expect_counts_agree(table.spread(counts), counts, model)
-
-    rates = model.map(_ => rng.float() * 2.0 - 1.0)
-    for target, average in table.average(rates) {
-      expect_average_agrees(average, rates, ground_of(target, model))
+    // Slivers are dropped from the first table, and then again from the new one.
+    var trimmed = table, trimmed_model = model
+    for _ in 0..2 {
+      minimum = 12.0 * rng.float().powi(3)
+      trimmed = trimmed.without_slivers(minimum)
+      trimmed_model = trimmed_model.map(measured => measured.without_slivers(minimum))
+      expect_table_agrees(edit rng, trimmed, trimmed_model, drawing.targets.size)
     }
+  }
+}
 
-    kinds = rng.between(2, 8)
-    categories = model.map(_ => rng.below(kinds))
-    for target, winner in table.majority(categories) {
-      expect_majority_agrees(winner, categories, ground_of(target, model))
-    }
+fn expect_table_agrees(edit rng: random.Rng, table: Table, model: [Measured], target_count: Size) {
+  expect table.rows.size == model.size and table.target_count == target_count
+  for source, row in table.rows { expect_row_agrees(row, model[source]) }
+
+  counts = model.map(_ => rng.below(Int(10).pow(rng.between(0, 9))))
+  expect_counts_agree(table.spread(counts), counts, model)
+
+  rates = model.map(_ => rng.float() * 2.0 - 1.0)
+  for target, average in table.average(rates) {
+    expect_average_agrees(average, rates, ground_of(target, model))
+  }
+
+  kinds = rng.between(2, 8)
+  categories = model.map(_ => rng.below(kinds))
+  for target, winner in table.majority(categories) {
+    expect_majority_agrees(winner, categories, ground_of(target, model))
   }
 }
 
@@ -58,7 +71,7 @@ fn given_to(target: Int, split: Split) -> Int {
 
 fn expect_split_agrees(split: Split, count: Int, measured: Measured) {
   whole = measured.unmasked_area()
-  areas = measured.shares + [measured.uncovered]
+  areas = measured.shares + [measured.remainder()]
   parts =
     List.filled_by(measured.shares.size, target => given_to(target, split)) + [split.remainder]
   expect parts.sum() == count and parts.all(part => part >= 0)

@@ -1,4 +1,6 @@
-import rezone { MinimumError, Region, Table, Zone }
+import random
+import rezone { MinimumError, Point, Region, Table, Zone }
+import ./drawing { moved, placed, random_star, random_tiling }
 import ./shapes { box, is_close, unit_squares }
 
 // Zones of height 1, side by side between these borders.
@@ -86,6 +88,50 @@ test "targets that overlap each other share a sliver by their dues, and not by t
   // The dues are 8, 4 and 3, and 5 outside.
   table = Table.measure(strips([0, 20]), strips([0, 12]) + strips([4, 12, 15]))
   expect_both_spreads(table.without_slivers(4), 20, [10, 5, none], 5)
+}
+
+test "a source without slivers keeps its row, and a minimum of 0 keeps them all" (seed: u64) {
+  var rng = random.new(seed)
+  stars = placed(List.filled_by(12, _ => random_star(edit rng)), rng.float(), 1000.1)
+
+  // The mask is a source too, and so is a flat zone.
+  table = Table.measure(stars[4..] + [box(0, 0, 0, 1)], stars[..4], mask: stars[11..])
+  expect table.without_slivers(0).rows == table.rows
+  for source, row in table.rows {
+    areas = row.overlaps.map(overlap => overlap.area) + [row.uncovered_area]
+    smallest = areas.filter(area => area > 0.0).min_by(area => area) else F64.max_value()
+    expect table.without_slivers(smallest).rows[source] == row
+  }
+}
+
+test "districts keep their figures on a wider map of the same districts, rounded to the meter" {
+  var rng = random.new(1)
+  districts = random_tiling(edit rng, 44, 3)
+  sources = districts[..1800].map(district => moved(district, on_national_grid))
+  targets = districts.map(district => moved(district, corner => {
+    Point { x: on_national_grid(corner).x.round(), y: on_national_grid(corner).y.round() }
+  }))
+
+  counts = sources.map(_ => rng.below(10_000))
+  expected = List.filled_by(targets.size, target => counts.get(target))
+  first = Table.measure(sources, targets)
+  expect first.spread_balanced(counts).totals[..1800] != expected[..1800]
+  expect first.spread(counts).totals[1800..].any(total => total is not none)
+
+  // No border is out by a meter, and no district is 2 km around.
+  table = first.without_slivers(2000)
+  expect table.spread(counts).totals == expected
+  expect table.spread_balanced(counts).totals == expected
+  expect table.majority(counts).map(winner => winner?.category) == expected
+  expect table.average(counts.map(count => F64(count)))
+    == expected.map(total => total.map(count => F64(count)))
+}
+
+fn on_national_grid(corner: Point) -> Point {
+  Point {
+    x: 500_000.3 + 97.13 * corner.x - 20.71 * corner.y,
+    y: 6_200_000.7 + 20.71 * corner.x + 97.13 * corner.y,
+  }
 }
 
 test "a minimum that's negative or not finite is refused, even if there are no sources" {

@@ -47,9 +47,28 @@ pub data Measured {
   shares: List<F64>,
   masked: F64,
   uncovered: F64,
+  // What slivers were due, if no target was left to take it.
+  stranded: F64 = 0.0,
 }
 
-pub fn Measured.unmasked_area(self) -> F64 { @shares.sum() + @uncovered }
+pub fn Measured.remainder(self) -> F64 { @uncovered + @stranded }
+
+pub fn Measured.unmasked_area(self) -> F64 { @shares.sum() + @remainder() }
+
+pub fn Measured.without_slivers(self, minimum: F64) -> Measured {
+  var left = self, freed = 0.0
+  if @uncovered < minimum { freed += replace(edit left.uncovered, 0.0) }
+  for target, area in @areas {
+    if area >= minimum { continue }
+    left.areas[target] = 0.0
+    left.unmasked[target] = 0.0
+    freed += replace(edit left.shares[target], 0.0)
+  }
+
+  held = left.shares.sum()
+  if not is_some_area(held) { return Measured { ..left, stranded: @stranded + freed } }
+  Measured { ..left, shares: left.shares.map(share => share + freed * share / held) }
+}
 
 // Between two breaks, the plane is a stack of trapezoids, and each is judged by its middle.
 pub fn measure_by_strips(source: Shape, targets: [Shape], mask: [Shape]) -> Measured {
@@ -117,7 +136,7 @@ pub fn expect_row_agrees(row: Row, expected: Measured) {
   expect agrees(row.area, unmasked + expected.masked)
   expect agrees(row.masked_area, expected.masked) and agrees(row.uncovered_area, expected.uncovered)
   if is_some_area(unmasked) {
-    expect agrees(row.uncovered_fraction() * unmasked, expected.uncovered)
+    expect agrees(row.uncovered_fraction() * unmasked, expected.remainder())
   } else {
     expect row.uncovered_fraction() == 1.0
   }
