@@ -32,7 +32,7 @@
 
 ### Dropping slivers
 - A source's uncovered ground is judged by its `uncovered_area`, which is all its patches together, without the masked ones.
-- A minimum of -0 is 0. One of minus infinity is refused as not finite.
+- A minimum of -0 is taken as 0.
 
 ### Decided by the owner
 These are settled, with the limits that README.md gives.

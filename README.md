@@ -67,6 +67,42 @@ Give any number of levels, smallest first. A level has one label for each target
 
 A region's members are its regions at the level below or, at the first level, its targets. The map's are the last level's regions or, without levels, the targets. Members and regions are in the order of their first targets. A region has no data just when none of its targets has any.
 
+## Dropping slivers
+Two maps seldom draw one border alike, and the slivers between them count as real overlaps. `table.without_slivers(minimum_area)` returns a new table without them, on which every call works.
+
+```stet
+import geo/rezone { Point, Table, Zone }
+
+fn strip(left: F64, right: F64) -> Zone {
+  Zone.rectangle(Point { x: left, y: 0 }, Point { x: right, y: 8 })
+}
+
+fn main() {
+  table = Table.measure([strip(0, 64)], [strip(0, 63), strip(63, 128)])
+  for minimum in [0.0, 9.0, 600.0] {
+    people = table.without_slivers(minimum).spread([640])
+    totals = people.totals.map(total => total.map(count => "{count}") else "no data")
+    Console.print("{totals.join(", ")}, {people.splits[0].remainder} left")
+  }
+}
+```
+
+That prints `630, 10, 0 left` and `640, no data, 0 left`. The last minimum is too large, and gives `no data, no data, 640 left`.
+
+- An overlap is a sliver if its `area`, masked ground included, is less than the minimum. Each pair of a source and a target is judged by itself. The new table doesn't list it, as if the two only touched.
+- A source's `uncovered_area` is a sliver too if it's less than the minimum, and becomes 0. Every other area stays as it was measured, so a row's areas may no longer add up.
+- What a source's slivers were due goes to its other targets, in proportion to what those are due already. Averages and majorities weigh the overlaps that are left.
+- **If none of its other targets is due anything, the source's whole count is remainder,** and its `uncovered_fraction()` is 1. That happens to any source that's smaller than the minimum.
+
+### Choosing a minimum
+The minimum is in the map's square units, such as square meters. It should be above the largest sliver, and well below the smallest overlap that you care about, so also below your smallest source and target.
+
+1. Start from how far the maps can disagree, times the length of a border. All of a pair's patches count as one overlap, and all of a source's uncovered ones count together, so the longest perimeter is a safe length. For maps that agree to 1 m, and districts up to 2 km around, try 2,000.
+2. Try a few more, such as a tenth of that and ten times it. That's cheap, since nothing is measured again and the first table stays as it was. Choose from a range over which the answers don't change.
+3. Watch the remainders. One that jumps to its source's whole count means that the minimum has swallowed that source.
+
+Areas are floats, so don't pick a minimum that's exactly the area of an overlap that you want to keep.
+
 ## Calls
 Sources and targets are known by their positions in the lists that you pass. Each list of figures has one item for each source, and each answer has one for each target, which is `none` for no data.
 
@@ -74,6 +110,7 @@ Sources and targets are known by their positions in the lists that you pass. Eac
 |-|-|
 | `Zone.polygon(outline, holes)`, `Zone.rectangle(corner, opposite)`, `Zone.of_parts(polygons)` | Makes a zone. Holes are optional. Rings may run either way, and may be closed or not. |
 | `Table.measure(sources, targets, mask)` | Measures every overlap, once. The mask is an optional list of zones that are known to be empty. |
+| `table.without_slivers(minimum_area)` | Makes a new table without the overlaps and uncovered ground that are smaller than the minimum. |
 | `table.spread(counts)` | Divides whole counts by unmasked area. `totals` has each target's count, and `splits` has each source's `shares` and `remainder`. |
 | `table.spread_balanced(counts)` | Like `spread`, but rounds all the sources together. |
 | `table.spread_balanced_by(counts, levels)` | Balances regions too. Beside `totals` and `splits`, `regions[level]` has each region's `label` and `total`. |
@@ -81,13 +118,13 @@ Sources and targets are known by their positions in the lists that you pass. Eac
 | `table.majority(categories)` | Gives each target the `category` with the most unmasked area, and its `share`. A category is of any type that can be a Map's key. |
 | `table.rows[source]` | The source's `overlaps`, `area`, `masked_area`, `uncovered_area` and `uncovered_fraction()`. |
 
-A zone fails with a `ZoneError`, which gives the place, if its rings cross or overlap, a hole isn't inside its own outline, or a coordinate isn't a number from -1e100 to 1e100. Figures fail with a `FigureError` if there's not one for each source, a count is negative, the counts' total doesn't fit an Int, or a rate isn't finite.
+A zone fails with a `ZoneError`, which gives the place, if its rings cross or overlap, a hole isn't inside its own outline, or a coordinate isn't a number from -1e100 to 1e100. Figures fail with a `FigureError` if there's not one for each source, a count is negative, the counts' total doesn't fit an Int, or a rate isn't finite. A minimum area fails with a `MinimumError`, which is `:not_finite` if it's infinite or not a number, and otherwise `:negative` if it's below 0.
 
 Levels are checked after the counts, and fail with a `LevelError`. It's `:wrong_size(level)` for the first level that hasn't one label for each target. Otherwise it's `:not_nested(level, target)` for the lowest level that has a region divided at the next, with the first target whose next label differs from that of an earlier one in its region. Positions count from 0.
 
 ## What to expect
 - **Coordinates are flat.** Project longitudes and latitudes first, with a projection that keeps areas. Any unit will do, unless it makes a zone narrower than 1e-140, where its areas are too small for floats.
-- **Touching allows for rounding.** An overlap or a gap that's thinner than about 1e-13 of the coordinates' size counts as none. That's around a micrometer on a national grid. Wider slivers, as between layers that were drawn separately, are real overlaps.
+- **Touching allows for rounding.** An overlap or a gap that's thinner than about 1e-13 of the coordinates' size counts as none. That's around a micrometer on a national grid. Wider slivers, as between layers that were drawn separately, are real overlaps until you drop them.
   - The size is that of the source's coordinates, or of a target's or mask's edge that meets the source, if those are larger. Such an edge widens the limit for all of that source's overlaps, but to no more than 1e-7 of the square root of its area, which is 1 mm for a district that's 10 km square. So a target or a mask may be drawn out to 1e100.
   - A source may not: draw "the rest of the world" just past the map. If its coordinates are some 1e13 times a target's width, that target gets no data from it.
   - It's judged on a source's whole overlap with a target. A speck can be missed if the two also share a long border, or the target lies in a bay or a hole of the source. So can a speck of unmasked ground, if the mask follows the source's border. On a national grid, that's about 10 cm square for 10 km of straight border, 50 cm for 30 km of rough shore, and 5 m for 6,000 km of it.
@@ -99,14 +136,21 @@ Levels are checked after the counts, and fail with a `LevelError`. It's `:wrong_
 ## How it works
 Each source is cut into signed triangles, which add up to it whatever its shape. Each triangle is clipped along the borders of the targets and the mask, and the pieces' signed areas are added up for each target. The table keeps those areas, and a whole-number weight for each, by which counts are divided.
 
-On one core, measuring a million squares against a million others takes about 6 s, and two shores of a million corners each take 1 to 3 s. Thousands of long, slanted edges side by side are much slower: a comb with 10,000 teeth takes about 30 s. Zones that are nested on both sides, like contour bands, take cubic time: 125 bands against 125 take about 12 s. bench/main.stet times these, given the argument 1000000.
+On one core, measuring a million squares against a million others takes about 6 s, and two shores of a million corners each take 1 to 3 s. Thousands of long, slanted edges side by side are much slower: a comb with 10,000 teeth takes about 30 s. Zones that are nested on both sides, like contour bands, take cubic time: 125 bands against 125 take about 12 s. Dropping slivers from the million squares takes about 0.1 s. bench/main.stet times these, given the argument 1000000.
 
 The balanced spread treats the dues as flows in a network, from the sources through the targets to each running total. It rounds them a binary digit at a time, by sending amounts around cycles. Balancing 100,000 squares over 100,000 others that each overlap four takes about 1 s, or 2 to 3 s with 20 levels. One source over 100,000 targets takes under 1 s. Half a million squares take 10 to 20 s and about 1 GB. bench/balanced.stet times these, given the argument 100000.
 
 ## What's proved
 The proofs start from the table. They hold whatever areas and weights it has, and don't show that those are right. Of `Table.measure`, they show just that it has a row for each source and the right number of targets.
 
-For every table and every list of counts:
+For every call of `without_slivers` that doesn't panic:
+- Only the minimums that are described above are refused.
+- The new table lists just the overlaps that aren't slivers, and gives a sliver of uncovered ground as 0. Every other area is unchanged.
+- A source without slivers keeps exactly its weights, and so its dues.
+- If a source still has a target with weight, its remainder is due just what it was, or nothing if that ground was a sliver. Those targets share the rest in the proportions that they had: exactly if no uncovered ground is left, and otherwise to within one unit of weight.
+- If it has no such target, all its weight is the remainder's.
+
+The rest holds with or without slivers. For every table and every list of counts:
 - A source's shares plus its remainder are exactly its count. Each target's total is the sum of its shares, so the totals and the remainders add up to all the counts.
 - No share or remainder is negative, and each is less than one unit from what the table's weights make it due. An overlap that the table records as wholly masked gets 0.
 - A source has no remainder if the table lists no uncovered area for it, and some target has weight in it.
@@ -128,16 +172,17 @@ For every call of `average` or `majority` that doesn't panic:
 For majorities and regions, those are proved with Ints as the categories and labels.
 
 ## What's only tested
-- **The areas and weights in the table,** and so that counts, averages and majorities follow the true areas. All of them are compared with a separate, slow way of measuring, on random maps that are also turned and moved. The maps have many sources, masks, holes, several parts and long outlines.
+- **The areas and weights in the table,** and so that counts, averages and majorities follow the true areas. All of them are compared with a separate, slow way of measuring, on random maps that are also turned and moved. The maps have many sources, masks, holes, several parts and long outlines. They're compared again after slivers are dropped.
+- That no measured area is negative, and so that a minimum of 0 finds no slivers.
 - **That zones which only touch exchange nothing.** Overlaps and gaps are tried at 0.6 and 1.5 times the limit above, and small zones along very long borders.
 - **How wide the allowance for a tie is,** which category wins a tie, and the winner's `share`.
 - **That a balanced spread's running totals and sum of remainders are fair, and the rule of a billionth.** Random maps and levels are judged by the whole definition, in exact fractions.
 - That `spread` gives spare units to the largest fractions.
-- The order of regions, and which refusal a balanced spread gives.
+- The order of regions, and which refusal a balanced spread or `without_slivers` gives.
 - Which zones are refused.
-- That making zones, measuring, balancing, `average` and `majority` don't panic.
+- That making zones, measuring, dropping slivers, balancing, `average` and `majority` don't panic.
 
-test/large_maps.sh checks the total areas and counts of maps with 100,000 zones or corners, and test/large_balanced.sh checks balanced totals at that size.
+test/large_maps.sh checks the total areas, counts and dropped slivers of maps with 100,000 zones or corners, and test/large_balanced.sh checks balanced totals at that size.
 
 ## What's checked at run time
 As a table is made, it's checked that its overlaps name only its own targets, and that their unmasked areas are finite.

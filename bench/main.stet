@@ -89,7 +89,21 @@ fn time(map: Str, sources: [Zone], targets: [Zone], mask: [Zone] = []) -> F64 {
 
   placed = spread.totals.sum(total => total else 0) + spread.splits.sum(split => split.remainder)
   if placed != 1_000_000 * sources.size { fail WrongAnswer { map } }
-  table.rows.sum(row => row.overlaps.sum(overlap => overlap.area))
+  common = table.rows.sum(row => row.overlaps.sum(overlap => overlap.area))
+  time_slivers(map, table, 0.5 * common / F64(overlap_count(table)))
+  common
+}
+
+fn overlap_count(table: Table) -> Int { table.rows.sum(row => row.overlaps.size) }
+
+fn time_slivers(map: Str, table: Table, minimum: F64) {
+  start = Clock.monotonic()
+  dropped = overlap_count(table) - overlap_count(table.without_slivers(minimum))
+  Console.print("  dropped {dropped} slivers in {Clock.monotonic() - start}")
+
+  if dropped != table.rows.sum(row => row.overlaps.count(overlap => overlap.area < minimum)) {
+    fail WrongAnswer { map }
+  }
 }
 
 // Times a map whose common area is known.
@@ -114,6 +128,7 @@ fn main() {
   time_known("grid to slanted grid", octagon, squares, slanted)
   time_known("slanted grid to itself", 4, slanted, slanted)
   time_known("island to grid", shore.area(), [shore], squares)
+  time_known("wider square to grid", 4, [Zone.polygon(circle(4, 3))], squares)
   time_known("grid to island", shore.area(), squares, [shore])
   common = time("island to island", [shore], [other_shore])
   time_known("the same, the other way", common, [other_shore], [shore])
