@@ -141,35 +141,37 @@ On one core, measuring a million squares against a million others takes about 6 
 The balanced spread treats the dues as flows in a network, from the sources through the targets to each running total. It rounds them a binary digit at a time, by sending amounts around cycles. Balancing 100,000 squares over 100,000 others that each overlap four takes about 1 s, or 2 to 3 s with 20 levels. One source over 100,000 targets takes under 1 s. Half a million squares take 10 to 20 s and about 1 GB. bench/balanced.stet times these, given the argument 100000.
 
 ## What's proved
-The proofs start from the table. They hold whatever areas and weights it has, and don't show that those are right. Of `Table.measure`, they show just that it has a row for each source and the right number of targets.
+The proofs start from the table, and **don't show that it matches the polygons.** So below, an area or an overlap is one that the table lists, and a due is worked out from its *weights*, the whole numbers by which a source's count is divided. `Table.measure` is proved to give a row for each source and the right number of targets, but its measuring is only tested.
 
-For every call of `without_slivers` that doesn't panic:
-- Only the minimums that are described above are refused.
-- The new table lists just the overlaps that aren't slivers, and gives a sliver of uncovered ground as 0. Every other area is unchanged.
-- A source without slivers keeps exactly its weights, and so its dues.
-- If a source still has a target with weight, its remainder is due just what it was, or nothing if that ground was a sliver. Those targets share the rest in the proportions that they had: exactly if no uncovered ground is left, and otherwise to within one unit of weight.
-- If it has no such target, all its weight is the remainder's.
+`spread` is proved never to panic. The other calls' rules are proved for each call that doesn't panic.
 
-The rest holds with or without slivers. For every table and every list of counts:
+Each call on a table refuses just the figures, levels or minimum that "Calls" says it does.
+
+For `spread`:
 - A source's shares plus its remainder are exactly its count. Each target's total is the sum of its shares, so the totals and the remainders add up to all the counts.
-- No share or remainder is negative, and each is less than one unit from what the table's weights make it due. An overlap that the table records as wholly masked gets 0.
-- A source has no remainder if the table lists no uncovered area for it, and some target has weight in it.
-- A target's count is no data exactly when the table lists no overlap for it.
-- `spread` never panics, and only refuses the lists that are described above.
+- No share or remainder is negative, and each is less than one unit from its due. A wholly masked overlap gets 0.
+- A source with no uncovered area has no remainder, as long as one of its overlaps has weight.
+- A target has no data exactly when it has no overlap.
 
-For every call of a balanced spread that doesn't panic:
-- Only the counts and levels that are described above are refused.
+For a balanced spread:
 - Each target's total is the sum of its shares.
 - Each level lists one region for each of its labels. A region's total is the sum of its targets', and it has no data exactly when none of them has any.
-- The answer has passed the checks under "What's checked at run time". The rounding itself isn't proved.
 
-For every call of `average` or `majority` that doesn't panic:
-- Only the lists that are described above are refused.
-- A target has no data exactly when the table lists no unmasked ground for it.
-- An average is the mean, in floating point, over all the unmasked ground that the table lists for its target, and no other. It's never NaN, and never outside the rates of the sources that have that ground.
-- A majority's winner is the category of one of those sources. It has the most of that ground, or is short of the most by no more than the table's allowance for rounding.
+Its rounding isn't proved. That it loses nobody, and that each share and total is less than one unit from its due, is checked on every call (see "What's checked at run time").
 
-For majorities and regions, those are proved with Ints as the categories and labels.
+For `average` and `majority`:
+- A target has no data exactly when it has no unmasked ground in any source.
+- An average is the mean, in floating point, over all of that ground and no other. It's never NaN, and never outside the rates of the sources that have that ground.
+- A majority's winner is the category of one of those sources. It has the most of that ground, or ties for the most within an allowance for rounding. That the allowance is small is only tested.
+
+For `without_slivers`:
+- The new table lists just the overlaps that aren't slivers, and gives a sliver of uncovered ground as 0. Every other area is unchanged.
+- A source without slivers keeps exactly its dues.
+- If none of a source's remaining overlaps has weight, its whole count is remainder.
+- Otherwise its remainder is due just what it was, or nothing if that ground was a sliver. Its remaining targets share the rest in the proportions that they had, except that the new weights are rounded to whole numbers if some uncovered ground is left.
+- All the other calls' rules hold on the new table too.
+
+Majorities and regions are proved with Ints as the categories and labels. Other types run the same code.
 
 ## What's only tested
 - **The areas and weights in the table,** and so that counts, averages and majorities follow the true areas. All of them are compared with a separate, slow way of measuring, on random maps that are also turned and moved. The maps have many sources, masks, holes, several parts and long outlines. They're compared again after slivers are dropped.
