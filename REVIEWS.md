@@ -36,3 +36,41 @@ Each behaves as README.md or NOTES.md says, with no warning from the call.
 - **Long, slanted zones side by side are slow.** 400 strips across 400 others take 2 s, and 800 across 800 take 16 s.
 
 The owner has already settled three more, which behave as described. A source drawn out to 1e15 gives a 10 m target no data. A 5 cm speck is missed beside 10 km of shared, slanted border. A wholly masked source is all remainder.
+
+## 2027-01-08, a second look, at 452c12f
+I found three more bugs, again all in making zones or measuring them. One gives wrong counts, and two are slow. The code hasn't changed since the review above, so its three still stand.
+
+### What I tried
+These showed nothing wrong:
+- Adding the package to another project, and releasing that. Categories were variants, records, tuples, optionals and Bools, and labels were variants and borrowed text.
+- 20,000 triangles as targets, against exact fractions. Their coordinates mixed 5e-324, -0, ordinary sizes and 1e100, and their sources were from 1e-99 to 1e81 wide.
+- Grids and pies whose shared corners differ by a rounding or two, as targets, parts and holes. Also 40,000 parcels along one slanted street, and 360 targets whose edges cross at one point.
+- Dropping slivers twice, the largest Int as a count, the largest and smallest rates, and levels on tables with no sources or no targets.
+
+The bugs came from changing one thing at a time: a ring's direction and first corner, the number of copies of a zone, and how deeply zones overlap. Times are from an optimized build, with other runs going on beside it. "On a national grid" is as above.
+
+### Bugs
+**1. A sound zone with long arms loses its holes, depending on which way its outline runs.** It takes a narrow shape that's drawn out to 1e19 or more, so it should be rare, but nothing warns of it. Unlike bug 2 above, this zone has no tangle.
+- Input: the source (0,0)-(30,10) has 300, and the targets are (0,0)-(10,10), (10,0)-(20,10) and (20,0)-(30,10). With F = 1e100, the mask is the L-shaped outline (-100,F), (100,F), (100,100), (F,100), (F,-100), (-100,-100), with the hole (10,0)-(20,10).
+- Right: 0, 300 and 0, since the hole is the source's only unmasked ground. README.md says that rings may run either way, and that a target or a mask may be drawn out to 1e100. That's the answer if the same corners are listed backward, or if F is 1e18.
+- Seen, with F = 1e19 and 1e100: both spreads give 0, 0 and 0, with all 300 as remainder, and the middle target has no average. The mask's `area()` is -100.
+- With no mask, and that zone and its hole as the two targets, `spread` gives 250 and 50. It should give 200 and 100.
+- A cross and a wedge with one far corner lose their holes too, for some first corners.
+
+**2. Store catchments that overlap deeply take minutes, as targets or as a mask.** The time grows about sevenfold when their number doubles.
+- Input, on a national grid: the sources are 400 squares of 1 km that tile (0,0)-(20000,20000). The targets are 2,000 regular 64-sided polygons of radius 5,000, with centers drawn uniformly from that square.
+- Right: seconds, for a table of about 153,000 overlaps. README.md lets targets overlap. It warns only of long, slanted edges side by side, and of zones that are nested on both sides, and these are neither.
+- Seen: `Table.measure` took 0.3 s for 250 of them, 11 to 20 s for 1,000, and 119 s for 2,000.
+- With the 2,000 as the mask, and the whole square as the only target, it took 85 to 115 s. The first 250 already mask everything, and give the same answer in 0.4 s.
+
+**3. Seven targets that share a smooth border take minutes, where six or eight take a tenth of a second.** One delivery area for each day of the week is like this.
+- Input, on a national grid: the source is (-2000,-2000)-(2000,2000). The targets are seven copies of the polygon whose corner k, for k from 0 to 19,999, is 1,000 from (0,0) at k/20,000 of a turn.
+- Right: under 0.1 s, as with six copies (0.05 s) or eight (0.07 s).
+- Seen: `Table.measure` took 229 to 253 s. It took 3 s with 5,000 corners, and 35 s with 10,000, or 29 s at the origin. Fourteen copies with 20,000 corners took 17 s. Seven copies of a rough shore were quick.
+- The targets needn't be the same. I stopped seven after 200 s that shared only the upper half of that circle, as 20,000 edges, and were closed by one corner each, from (0,-100) to (0,-700). The source was (-2000,0)-(2000,2000). Six or eight such targets took under 0.1 s.
+
+### A named gap, for the owner to decide
+**Drawing a mask out to 1e100 can hide a whole village.** Two limits that the owner settled separately multiply: a vast edge widens what counts as touching, and that allowance adds up along a shared border. NOTES.md speaks of losing "an enclave a few meters wide", and README.md's largest figure is 5 m.
+- Input, on a national grid: the source is (0,0)-(400000,400000), with the hole (100000,100000)-(300000,300000). The one target has two parts, that hole and the enclave (50000,10000)-(50150,10150). The mask is (-F,390000)-(F,F), which is 380 km from the enclave.
+- With F = 1e6, the table has the enclave's 22,500 square meters. With F = 1e12 or 1e100, the mask covers just the same ground, but the table lists no overlap, so the target has no data.
+- On a rough island 600 km across, with the sea and an enclave as the target, an enclave 500 m square was lost in the same way.
