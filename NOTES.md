@@ -1,7 +1,7 @@
 # Notes
 
 ## Open questions about the spec
-- **Where does a count go if dropping slivers leaves its source no target that's due anything?** It's all remainder, since a sliver gives its target nothing, nobody may be lost, and nothing goes under the mask. That includes a source that's smaller than the minimum, even wholly inside a target. Its uncovered fraction is 1, like a wholly masked source's, even if its uncovered area is 0.
+None.
 
 ## Rules that must always hold
 1. Nobody is lost or counted twice: what a source gives to the targets, plus its remainder, is exactly its count.
@@ -42,7 +42,12 @@ These are settled, with the limits that README.md gives.
 - **Does a majority need more than half?** No. The category with the most area wins, and its share is reported, so a caller can ask for more.
 - **How far may a vast target or mask widen what counts as touching?** To 1e-7 of a source's width, so that it can't swallow the source. The price is that a plot whose corners were computed along a border some 1e10 times its own width can overlap it by their rounding.
 - **Should a vast source be refused?** It isn't. A target that's thinner than 1e-13 of its coordinates gets no data from it, even from wholly inside. Refusing such a map would be louder, but `Table.measure` can't fail today.
-- **Must every speck of overlap be found?** It isn't, since the allowance for touching adds up along a whole shared border. An enclave a few meters wide can have no data, if its target also shares thousands of kilometers of border with the source. If such a speck is a source's only unmasked ground, its whole count is remainder. Judging each patch by itself would need a second pass over every shared border.
+- **Must every speck of overlap be found?** It isn't, since the allowance for touching adds up along a whole shared border. An enclave can have no data if its target also shares a long border with the source. On a national grid, that's one 5 m square beside 6,000 km of border. If a target or a mask that crosses the source is drawn far past the map, it's one hundreds of meters square. If such a speck is a source's only unmasked ground, its whole count is remainder. Judging each patch by itself would need a second pass over every shared border.
 - **Does a "reusable" table have to be saved?** It serves any number of figures in one run. Its rows can be read and written out, but no call loads one back.
 - **Is a due worked out from the table's weights, or from the true areas?** From the weights, exactly, since that's what `spread` rounds. The two can differ by more than a billionth once a count is in the millions, or sooner on small plots far from the origin.
 - **May two levels have different kinds of label?** One call's labels are all of one type. To mix kinds, such as numbered towns and named counties, use a variant that has a case for each.
+- **Where does a count go if dropping slivers leaves its source no target that's due anything?** It's all remainder, since a sliver gives its target nothing, nobody may be lost, and nothing goes under the mask. That includes a source that's smaller than the minimum, even wholly inside a target. Its uncovered fraction is 1, like a wholly masked source's, even if its uncovered area is 0.
+- **Does masked ground count toward the minimum for a sliver?** Yes, so a thin strip that the mask leaves of a large overlap isn't dropped.
+- **May a narrow majority count as a tie?** Yes, the allowance for a tie stays.
+- **May deeply overlapping targets or masks be slow?** Yes.
+- **May a far-off edge widen the allowance along all of a source's shared border?** Yes. Users are advised to draw zones just past the map.

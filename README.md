@@ -128,9 +128,10 @@ Levels are checked after the counts, and fail with a `LevelError`. It's `:wrong_
   - The size is that of the source's coordinates, or of a target's or mask's edge that meets the source, if those are larger. Such an edge widens the limit for all of that source's overlaps, but to no more than 1e-7 of the square root of its area, which is 1 mm for a district that's 10 km square. So a target or a mask may be drawn out to 1e100.
   - A source may not: draw "the rest of the world" just past the map. If its coordinates are some 1e13 times a target's width, that target gets no data from it.
   - It's judged on a source's whole overlap with a target. A speck can be missed if the two also share a long border, or the target lies in a bay or a hole of the source. So can a speck of unmasked ground, if the mask follows the source's border. On a national grid, that's about 10 cm square for 10 km of straight border, 50 cm for 30 km of rough shore, and 5 m for 6,000 km of it.
+  - Those two effects multiply, since a far-off edge widens the allowance along all of a source's shared border. With a mask drawn out to 1e12, a source 400 km square lost an enclave 150 m square. **So draw zones just past the map.**
 - **`spread` rounds by largest remainder,** one source at a time.
 - **Dues come from the table's weights,** in both spreads. Areas are floats, so a count with more digits than they have (15 at best) is conserved, but may be more than a unit from its share by true area. A 300 m plot on a national grid has about 11.
-- **Targets may overlap each other,** and then divide the count on their common ground equally.
+- **Targets may overlap each other,** and then divide the count on their common ground equally. But deeply overlapping targets or masks are slow: 2,000 catchments of radius 5 km, in a 20 km square, take nearly two minutes.
 - **A target that's wholly masked** has a count of 0 if it overlaps a source, but no average or majority. The count of a wholly masked source is all remainder.
 
 ## How it works
