@@ -24,3 +24,8 @@ pub fn unit_squares(across: Int, up: Int) -> List<Zone> {
 
 // Equal, but for rounding.
 pub fn is_close(a: F64, b: F64) -> Bool { a.is_near(b, 1e-9) }
+
+// Moves points to where they'd be on a national grid, in meters.
+pub fn on_grid(corners: [Point]) -> List<Point> {
+  corners.map(corner => Point { x: corner.x + 500_000.0, y: corner.y + 5_000_000.0 })
+}

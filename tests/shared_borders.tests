@@ -1,0 +1,40 @@
+// Many targets, or many of the mask's zones, that have one border in common.
+
+import rezone { Table, Zone }
+import ./shapes { box_corners, on_grid, points }
+
+fn square() -> Zone { Zone.polygon(on_grid(box_corners(0, 0, 100, 100))) }
+
+// Triangles that stand on one slanted line through the square.
+fn catchments(count: Int) -> List<Zone> {
+  List.filled_by(count, at => {
+    k = F64(at + 1)
+    corners = [(-k, -3.0 * k / 10.0), (k + 100.0, 3.0 * (k + 100.0) / 10.0), (0.0, 1000.0 + k)]
+    Zone.polygon(on_grid(points(corners)))
+  })
+}
+
+test "a path along a border that 52 catchments share gets its people" {
+  path = Zone.polygon(on_grid(points([(0, -0.01), (100, 29.99), (100, 30.01), (0, 0.01)])))
+  table = Table.measure([square()], catchments(52) + [path])
+  for spread in [table.spread([1_000_000]), table.spread_balanced([1_000_000])] {
+    expect spread.totals[52] is some(101 | 102)
+    expect spread.splits[0].remainder is 149_900 | 149_901
+  }
+
+  expect table.rows[0].overlaps[52].area.round_to(4) == 1.9998
+}
+
+test "a hundred catchments that share a border each have their own overlap" {
+  row = Table.measure([square()], catchments(100)).rows[0]
+  areas = row.overlaps.map(overlap => overlap.area.round_to(2))
+  expect areas[0] == 8312.16 and areas[6] == 8499.07 and areas[7..] == List.filled(93, 8500.0)
+  expect row.uncovered_area.round_to(2) == 1500.0
+}
+
+test "sixty catchments that share a border mask just their own ground" {
+  table = Table.measure([square()], [square()], catchments(60))
+  expect table.rows[0].masked_area.round_to(2) == 8500.0
+  expect table.spread([1_000_000]).totals == [1_000_000]
+  expect table.spread_balanced([1_000_000]).totals == [1_000_000]
+}
