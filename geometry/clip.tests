@@ -1,4 +1,5 @@
 import math { tau }
+import random
 import ./plane { signed_area }
 
 type Step = Int where -2 <= it <= 10
@@ -63,4 +64,17 @@ test "a round border is cut into a few small pieces for each of its edges" {
 
   pieces = pieces_of(List.filled_by(1000, at => Segment { start: rim[at], end: rim[at + 1] }))
   expect pieces.size < 2000 and pieces.all(piece => piece.size < 20)
+}
+
+test "borders that differ only by rounding make no more than a few pieces" (seed: u64) {
+  var rng = random.new(seed)
+  angle = rng.float() * tau
+  center = Point { x: 1.0 + rng.float(), y: 1.0 + rng.float() }
+  ahead = Point { x: center.x + angle.cos(), y: center.y + angle.sin() }
+  pieces = pieces_of(List.filled_by(rng.between(2, 200), _ => Segment {
+    start: center.toward(ahead, -7.0 - rng.float()),
+    end: center.toward(ahead, 7.0 + rng.float()),
+  }))
+
+  expect pieces.size <= 4
 }

@@ -1,6 +1,9 @@
 // Many targets, or many of the mask's zones, that have one border in common.
 
+import math { tau }
+import random
 import rezone { Table, Zone }
+import ./drawing { placed, solid }
 import ./shapes { box_corners, on_grid, points }
 
 fn square() -> Zone { Zone.polygon(on_grid(box_corners(0, 0, 100, 100))) }
@@ -37,4 +40,40 @@ test "sixty catchments that share a border mask just their own ground" {
   expect table.rows[0].masked_area.round_to(2) == 8500.0
   expect table.spread([1_000_000]).totals == [1_000_000]
   expect table.spread_balanced([1_000_000]).totals == [1_000_000]
+}
+
+test "a thin overlap is found however many zones share a border through it" (seed: u64) {
+  var rng = random.new(seed)
+  (angle, offset) = (rng.float() * tau, [0.0, 1e3, 5e6][rng.below(3)])
+  limit = 1e-13 * (offset + 300.0)
+
+  // The zones' borders differ by anything from a rounding to what counts as touching.
+  jitter = limit * F64(10).pow(-4.0 * rng.float())
+  crowd = placed(
+    List.filled_by(rng.between(1, 60), _ => solid(points([
+      (-100.0 - 50.0 * rng.float(), jitter * (rng.float() - 0.5)),
+      (100.0 + 50.0 * rng.float(), jitter * (rng.float() - 0.5)),
+      (0, 200.0 + 50.0 * rng.float()),
+    ]))),
+    angle,
+    offset,
+  )
+
+  width = 2.0 * limit * F64(10).pow(2.0 * rng.float())
+  boxes = [box_corners(-50, -20, 50, 80), box_corners(-50, -width / 2.0, 50, width / 2.0)]
+  [source, path] = placed(boxes.map(solid), angle, offset) else panic("expected two")
+
+  table = Table.measure([source], crowd + [path])
+  masked = Table.measure([source], [path], mask: crowd)
+  expect table.rows[0].overlaps.size == crowd.size + 1 and masked.rows[0].overlaps.size == 1
+  for overlap in [table.rows[0].overlaps[crowd.size], masked.rows[0].overlaps[0]] {
+    expect overlap.area.is_near(100.0 * width, 10.0 * limit)
+  }
+
+  expect table.average([7]) == List.filled(crowd.size + 1, some(7.0))
+  expect table.spread([Int.max_value()]).totals.all(total => total is some(count) and count > 0)
+  expect table.rows[0].overlaps[..crowd.size].all(
+    overlap => overlap.area.is_near(8000, 100.0 * limit)
+  )
+  expect masked.rows[0].masked_area.is_near(8000, 100.0 * limit)
 }
