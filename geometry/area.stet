@@ -58,7 +58,5 @@ pub fn Area.is_same(self, other: Area) -> Bool {
 
 // True if rounding in a border's ends could account for how far a point is from its line.
 pub fn is_on_line(border: Segment, point: Point) -> Bool {
-  bounds = border.bounds()
-  length = bounds.width() + bounds.height()
-  border.side(point).abs() <= relative_error * border.magnitude_across() * length
+  border.side(point).abs() <= relative_error * border.magnitude_across() * border.span()
 }

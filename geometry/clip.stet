@@ -5,6 +5,10 @@ import ./plane { Bounds, Point, Segment }
 // With no more borders than this, looking for an even cut costs more than it saves.
 const few_borders = 6
 
+// How far rounding can put a piece's corner from its line, among coordinates of this magnitude.
+// It's about a hundredth of what counts as touching.
+pub fn slack_at(magnitude: F64) -> F64 { 4.0 * F64.epsilon() * magnitude }
+
 // A convex shape whose corners run counterclockwise, and the borders that pass through it.
 type Piece { corners: List<Point>, borders: List<Segment> }
 
@@ -17,15 +21,18 @@ pub fn borders_through(corners: [Point], take borders: List<Segment>) -> List<Se
 pub fn passes_through(border: Segment, corners: [Point]) -> Bool {
   var start = corners[corners.size - 1]
   for end in corners {
-    if not reaches_left_of(Segment { start, end }, border) { return false }
+    if not reaches_left_of(Segment { start, end }, border, slack: 0.0) { return false }
     start = end
   }
 
-  divides(border, corners)
+  divides(border, corners, slack: 0.0)
 }
 
 // Calls `visit` with the corners of each piece. The shape has to run counterclockwise.
-pub fn each_piece(corners: [Point], take borders: List<Segment>, visit: fn([Point])) {
+//
+// A border that's within `slack` of a cut is taken to lie along it. A piece between them would be
+// too thin to stay convex, so each border near it could cut it again, and double the pieces.
+pub fn each_piece(corners: [Point], take borders: List<Segment>, slack: F64, visit: fn([Point])) {
   // Each cut leaves fewer borders on either side of it, so this ends.
   var pending: List<Piece> = [Piece { corners, borders }]
   while pending.pop() is some(piece) {
@@ -34,36 +41,41 @@ pub fn each_piece(corners: [Point], take borders: List<Segment>, visit: fn([Poin
       continue
     }
 
-    cut = choose_cut(piece.borders)
+    cut = choose_cut(piece.borders, slack)
     (left, right) = split(piece.corners, cut)
-    if left.size >= 3 { pending.push(piece_left_of(cut, left, piece.borders)) }
+    if left.size >= 3 { pending.push(piece_left_of(cut, left, piece.borders, slack)) }
     if right.size >= 3 {
-      pending.push(piece_left_of(cut.reversed(), right, piece.borders))
+      pending.push(piece_left_of(cut.reversed(), right, piece.borders, slack))
     }
   }
 }
 
-fn piece_left_of(cut: Segment, take corners: List<Point>, borders: [Segment]) -> Piece {
+fn piece_left_of(cut: Segment, take corners: List<Point>, borders: [Segment], slack: F64) -> Piece {
   bounds = Bounds.around(corners)
   inside = borders.filter(border => {
-    reaches_left_of(cut, border) and border.bounds().meets(bounds) and divides(border, corners)
+    reaches_left_of(cut, border, slack)
+      and border.bounds().meets(bounds)
+      and divides(border, corners, slack)
   })
 
   Piece { corners, borders: inside }
 }
 
-fn reaches_left_of(line: Segment, border: Segment) -> Bool {
-  line.side(border.start) > 0.0 or line.side(border.end) > 0.0
+fn reaches_left_of(line: Segment, border: Segment, slack: F64) -> Bool {
+  least = slack * line.span()
+  line.side(border.start) > least or line.side(border.end) > least
 }
 
-// True if the line has corners on both sides of it.
-fn divides(line: Segment, corners: [Point]) -> Bool {
-  corners.any(corner => line.side(corner) > 0.0) and corners.any(corner => line.side(corner) < 0.0)
+// True if the line has corners on both sides of it, by more than the slack.
+fn divides(line: Segment, corners: [Point], slack: F64) -> Bool {
+  least = slack * line.span()
+  corners.any(corner => line.side(corner) > least)
+    and corners.any(corner => line.side(corner) < -least)
 }
 
 // Cutting along a border always gets rid of that one, but on a round zone it leaves all the others
 // on one side, which takes quadratic time. So an upright or level cut is made if it does better.
-fn choose_cut(borders: [Segment]) -> Segment {
+fn choose_cut(borders: [Segment], slack: F64) -> Segment {
   var best = borders[borders.size / 2]
   if borders.size <= few_borders { return best }
 
@@ -72,9 +84,9 @@ fn choose_cut(borders: [Segment]) -> Segment {
   upright = Segment { start: Point { x, y: 0.0 }, end: Point { x, y: 1.0 } }
   level = Segment { start: Point { x: 0.0, y }, end: Point { x: 1.0, y } }
 
-  var least = work_after(best, borders)
+  var least = work_after(best, borders, slack)
   for cut in [upright, level] {
-    work = work_after(cut, borders)
+    work = work_after(cut, borders, slack)
     if work < least { (best, least) = (cut, work) }
   }
 
@@ -92,9 +104,9 @@ fn sample_median(borders: [Segment], coordinate: fn(Segment) -> F64) -> F64 {
 }
 
 // An estimate, which is infinite if one side of the cut would keep every border.
-fn work_after(cut: Segment, borders: [Segment]) -> F64 {
-  left = borders.count(border => reaches_left_of(cut, border))
-  right = borders.count(border => reaches_left_of(cut.reversed(), border))
+fn work_after(cut: Segment, borders: [Segment], slack: F64) -> F64 {
+  left = borders.count(border => reaches_left_of(cut, border, slack))
+  right = borders.count(border => reaches_left_of(cut.reversed(), border, slack))
   if max(left, right) == borders.size { return F64.infinity() }
   F64(left) * F64(left) + F64(right) * F64(right)
 }

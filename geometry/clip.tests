@@ -10,7 +10,12 @@ const triangle = [point(0, 0), point(8, 0), point(0, 8)]
 
 fn pieces_of(borders: [Segment]) -> List<List<Point>> {
   var pieces = List<List<Point>>()
-  each_piece(triangle, borders_through(triangle, borders), piece => pieces.push(piece))
+  each_piece(
+    triangle,
+    borders_through(triangle, borders),
+    slack_at(10),
+    piece => pieces.push(piece),
+  )
   pieces
 }
 

@@ -38,7 +38,7 @@ pub fn Layer.clip(self, shape: [Point], scale: Scale, visit: fn(Piece)) {
   (borders, largest) = @borders_through(shape, scale.magnitude)
   magnitude = scale.magnitude_beside(largest)
   var windings = List<Winding>()
-  clip.each_piece(shape, borders, corners => {
+  clip.each_piece(shape, borders, clip.slack_at(scale.magnitude), corners => {
     point = inner_point(corners)
     @find_windings(point, edit windings)
     visit(Piece { area: Area.of_piece(corners, magnitude), inner_point: point, windings })

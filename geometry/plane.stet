@@ -45,6 +45,9 @@ fn Segment.pull_in(self, point: Point, reach: F64) -> Point {
 
 pub fn Segment.bounds(self) -> Bounds { Bounds.at(@start).union(Bounds.at(@end)) }
 
+// Its width plus its height, which is near enough to its length.
+pub fn Segment.span(self) -> F64 { (@end.x - @start.x).abs() + (@end.y - @start.y).abs() }
+
 pub fn Segment.reversed(self) -> Segment { Segment { start: @end, end: @start } }
 
 // The size of the coordinates whose rounding moves the segment's line. That's just x for an upright
