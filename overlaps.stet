@@ -58,17 +58,17 @@ pub fn Table.measure(sources: [Zone], targets: [Zone], mask: [Zone] = []) -> Tab
 }
 
 fn Row.of_survey(survey: Survey, area: F64) -> Row {
-  var found = survey.by_target.entry_list().filter(entry => entry.value.area.is_real())
+  var found = survey.by_target.entry_list().filter(entry => entry.value.whole.area.is_real())
   found.sort_by_int(entry => entry.key)
 
   uncovered_area = survey.uncovered.real_value()
   whole = uncovered_area + found.sum(entry => entry.value.due_area())
   overlaps = found.map(entry => Overlap {
     target: entry.key,
-    area: entry.value.area.value,
-    unmasked_area: entry.value.unmasked.real_value(),
+    area: entry.value.whole.area.value,
+    unmasked_area: entry.value.unmasked.area.real_value(),
     weight: weight_of(entry.value.due_area(), whole),
-    margin: entry.value.unmasked.margin,
+    margin: entry.value.unmasked.area.margin,
   })
 
   // A source with no unmasked ground has nowhere to put its count, so that's all left over.

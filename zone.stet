@@ -3,7 +3,7 @@
 import ./geometry/area { Scale }
 import ./geometry/layer { Layer }
 import ./geometry/plane { Bounds, Point }
-import ./geometry/ring { Ring }
+import ./geometry/ring { Ring, Triangle, triangles_of }
 
 // Areas are sums of products of coordinates, and this keeps them far from overflowing an F64.
 const max_coordinate = 1e100
@@ -107,9 +107,14 @@ fn bounds_of(rings: [Ring]) -> Bounds? {
   bounds
 }
 
+internal fn Zone.bounds(self) -> Bounds? { bounds_of(@rings) }
+
 // It's none if the zone has no rings.
 internal fn Zone.scale(self) -> Scale? {
-  Scale { magnitude: (try bounds_of(@rings)).magnitude(), area: @area() }
+  Scale { magnitude: (try @bounds()).magnitude(), area: @area() }
 }
+
+// Signed triangles that add up to the zone.
+internal fn Zone.triangles(self) -> List<Triangle> { triangles_of(@rings) }
 
 pub fn Zone.area(self) -> F64 { @rings.sum(ring => ring.area()) }

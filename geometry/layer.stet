@@ -28,8 +28,22 @@ pub fn Layer.new(zones: [[Ring]]) -> Layer {
     for ring in rings { members.push(Member { zone, ring }) }
   }
 
+  Layer.of_members(members)
+}
+
+fn Layer.of_members(take members: List<Member>) -> Layer {
   tree = BoxTree(members.map(member => member.ring.bounds))
   Layer { members, tree }
+}
+
+// A layer of just some of the zones, which keep their positions. It's only right inside the window.
+pub fn Layer.only(self, window: Bounds, is_kept: fn(Size) -> Bool) -> Layer {
+  var members = List<Member>()
+  @tree.each_near(window, at => {
+    if is_kept(@members[at].zone) { members.push(@members[at]) }
+  })
+
+  Layer.of_members(members)
 }
 
 // Clips a convex, counterclockwise shape along the zones' borders, and visits each piece.

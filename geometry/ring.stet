@@ -49,9 +49,9 @@ fn bound_chains(corners: [Point], edit chain_bounds: [Bounds]) -> Bounds {
 // Negative for a hole.
 pub fn Ring.area(self) -> F64 { signed_area(@corners) }
 
-pub fn Ring.triangles(self) -> List<Triangle> {
+pub fn triangles_of(rings: [Ring]) -> List<Triangle> {
   var triangles = List<Triangle>()
-  add_triangles(@corners, edit triangles)
+  for ring in rings { add_triangles(ring.corners, edit triangles) }
   triangles
 }
 

@@ -33,7 +33,7 @@ test "a ring winds around its arms, and not around the gap between them" {
 
 test "the triangles add up to the ring, however it's tangled" (pairs: List<(Step, Step)>) {
   ring = Ring.of(points(pairs), :outline) else return
-  triangles = ring.triangles()
+  triangles = triangles_of([ring])
   expect triangles.sum(triangle => triangle.sign * signed_area(triangle.corners)) == ring.area()
 
   for cell in 0..64 {
