@@ -1,0 +1,30 @@
+// Narrow zones whose arms reach far past the map.
+
+import rezone { Point, Table, Zone }
+import ./shapes { box, box_corners, points }
+
+// The same ring from each of its corners, in both directions.
+fn listings(ring: List<Point>) -> List<List<Point>> {
+  forward = List.filled_by(ring.size, first => ring[first..] + ring[..first])
+  forward + forward.map(listing => listing.reversed())
+}
+
+test "an L with very long arms keeps its hole, however it's listed" {
+  far = each(1e19, 1e100)
+  corners = points([(-100, far), (100, far), (100, 100), (far, 100), (far, -100), (-100, -100)])
+  sources = [box(0, 0, 30, 10)]
+  thirds = [box(0, 0, 10, 10), box(10, 0, 20, 10), box(20, 0, 30, 10)]
+  for outline in listings(corners) {
+    zone = Zone.polygon(outline, [box_corners(10, 0, 20, 10)])
+    expect zone.area().is_near(400.0 * far, 1e-7 * far)
+
+    masked = Table.measure(sources, thirds, [zone])
+    for spread in [masked.spread([300]), masked.spread_balanced([300])] {
+      expect spread.totals == [0, 300, 0] and spread.splits[0].remainder == 0
+    }
+
+    table = Table.measure(sources, [zone, thirds[1]])
+    expect table.spread([300]).totals == [200, 100]
+    expect table.spread_balanced([300]).totals == [200, 100]
+  }
+}
