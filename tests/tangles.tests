@@ -2,6 +2,7 @@
 
 import random
 import rezone { Point, Polygon, Zone }
+import ./drawing { moved }
 
 const grid_side = 3
 
@@ -44,25 +45,67 @@ fn net(added: [Cover], removed: [Cover]) -> Cover {
   })
 }
 
+fn random_polygons(edit rng: random.Rng) -> List<Polygon> {
+  List.filled_by(rng.between(1, 3), _ => Polygon {
+    outline: random_ring(edit rng),
+    holes: List.filled_by(rng.below(3), _ => random_ring(edit rng)),
+  })
+}
+
+// It's none if the zone is tangled.
+fn sound_cover(polygons: [Polygon]) -> Cover? {
+  rings =
+    polygons.flat_map(polygon => [polygon.outline] + polygon.holes).map(ring => cover_of(ring))
+  parts = polygons.map(polygon => {
+    net([cover_of(polygon.outline)], polygon.holes.map(hole => cover_of(hole)))
+  })
+
+  whole = net(parts, [])
+  is_sound = (rings + parts + [whole]).all(cover => cover.all(count => 0 <= count <= 1))
+  if is_sound { whole } else { none }
+}
+
 test "a zone is accepted just if each ring, each part and the whole are sound" (seed: u64) {
   var rng = random.new(seed)
   for _ in 0..50 {
-    polygons = List.filled_by(rng.between(1, 3), _ => Polygon {
-      outline: random_ring(edit rng),
-      holes: List.filled_by(rng.below(3), _ => random_ring(edit rng)),
-    })
-
-    rings =
-      polygons.flat_map(polygon => [polygon.outline] + polygon.holes).map(ring => cover_of(ring))
-    parts = polygons.map(polygon => {
-      net([cover_of(polygon.outline)], polygon.holes.map(hole => cover_of(hole)))
-    })
-
-    whole = net(parts, [])
-    if (rings + parts + [whole]).all(cover => cover.all(count => 0 <= count <= 1)) {
-      expect Zone.of_parts(polygons).area() == F64(whole.sum())
+    polygons = random_polygons(edit rng)
+    if sound_cover(polygons) is some(cover) {
+      expect Zone.of_parts(polygons).area() == F64(cover.sum())
     } else {
       expect Zone.of_parts(polygons) fails :tangled(_)
     }
+  }
+}
+
+// Where the grid's lines go along one axis. The outer ones may be far past the map.
+fn random_lines(edit rng: random.Rng) -> List<F64> {
+  start = [0.0, -15.0, 5e6][rng.below(3)]
+  ends =
+    List.filled_by(2, _ => if rng.chance(0.3) { 10.0 } else { F64(10).powi(rng.between(2, 99)) })
+  [start - ends[0], start, start + 10.0, start + 10.0 + ends[1]]
+}
+
+fn stretched(polygons: List<Polygon>, xs: [F64], ys: [F64]) -> Zone {
+  moved(polygons, point => Point {
+    x: xs[point.x.to_int_clamped()],
+    y: ys[point.y.to_int_clamped()],
+  })
+}
+
+test "a sound zone has its cells' area when the grid's outer lines are far past the map" (
+  seed: u64,
+) {
+  var rng = random.new(seed)
+  for _ in 0..200 {
+    polygons = random_polygons(edit rng)
+    cover = sound_cover(polygons) else continue
+    (xs, ys) = (random_lines(edit rng), random_lines(edit rng))
+    var area = 0.0
+    for cell, count in cover {
+      (column, row) = (cell % grid_side, cell / grid_side)
+      area += F64(count) * (xs[column + 1] - xs[column]) * (ys[row + 1] - ys[row])
+    }
+
+    expect stretched(polygons, xs, ys).area().is_near(area, 1e-12 * area)
   }
 }
