@@ -16,6 +16,7 @@ None.
 10. A sliver that's dropped gives its target nothing, and has no say in an average or a majority.
 11. A source without slivers keeps exactly the dues that it had, so a minimum of 0 changes no answer.
 12. A target's overlap with a source isn't lost because other targets share a border there.
+13. A ring's direction and first corner change no area, beyond rounding.
 
 ## Other rules
 - If two shares are equally due a spare unit, rounding in their areas may decide which gets it. The same input always gives the same answer.

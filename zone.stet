@@ -3,7 +3,7 @@
 import ./geometry/area { Scale }
 import ./geometry/layer { Layer }
 import ./geometry/plane { Bounds, Point }
-import ./geometry/ring { Ring, Triangle, triangles_of }
+import ./geometry/ring { Ring, Triangle, area_of, triangles_of }
 
 // Areas are sums of products of coordinates, and this keeps them far from overflowing an F64.
 const max_coordinate = 1e100
@@ -83,7 +83,7 @@ fn Zone.check_tangles(self, part_ends: [Size]) fails ZoneError {
     if rings.size < @rings.size { check_turns(rings, 1, scale) }
     if rings.size == 1 { continue }
     for at, ring in rings {
-      check_turns(rings[at..at + 1], if ring.area() < 0.0 { -1 } else { 1 }, scale)
+      check_turns(rings[at..at + 1], if ring.area < 0.0 { -1 } else { 1 }, scale)
     }
   }
 }
@@ -117,4 +117,4 @@ internal fn Zone.scale(self) -> Scale? {
 // Signed triangles that add up to the zone.
 internal fn Zone.triangles(self) -> List<Triangle> { triangles_of(@rings) }
 
-pub fn Zone.area(self) -> F64 { @rings.sum(ring => ring.area()) }
+pub fn Zone.area(self) -> F64 { area_of(@rings) }

@@ -108,7 +108,8 @@ pub fn Bounds.meets(self, other: Bounds) -> Bool {
   @left <= other.right and other.left <= @right and @bottom <= other.top and other.bottom <= @top
 }
 
-// The area that a closed outline goes around, which is negative if it runs clockwise.
+// The area of a triangle or a convex piece, which is negative if it runs clockwise. It's rounded as
+// coarsely as the area of the box around it, so it won't do for a ring.
 pub fn signed_area(corners: [Point]) -> F64 {
   // Measuring from a corner keeps the digits that large map coordinates would otherwise use up.
   var twice = 0.0

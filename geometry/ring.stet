@@ -5,6 +5,7 @@
 // inside of the ring, whatever its shape. Unlike those of a fan, nearly all of them are small, so
 // few borders cross each one. The same halving serves as a search tree for the ring's edges.
 
+import math { ExactSum }
 import ./plane { Bounds, Point, Segment, signed_area }
 
 pub type Ring {
@@ -13,6 +14,8 @@ pub type Ring {
   // The box around each chain of two or more edges, at the position of its middle corner.
   chain_bounds: List<Bounds>,
   pub readonly bounds: Bounds,
+  // Negative for a hole.
+  pub readonly area: F64,
 }
 
 pub type Role = outline | hole
@@ -26,11 +29,26 @@ pub fn Ring.of(points: [Point], role: Role) -> Ring? {
   corners.push(try points.first())
   corners.dedup()
   if corners.size < 4 { return none }
-  if (signed_area(corners) < 0.0) == (role == :outline) { corners.reverse() }
+
+  var twice = ExactSum.new()
+  add_twice_area(corners, edit twice)
+  var area = twice.value() / 2.0
+  if (area < 0.0) == (role == :outline) {
+    corners.reverse()
+    area = -area
+  }
 
   var chain_bounds = List.filled(corners.size, Bounds.at(corners[0]))
   bounds = bound_chains(corners, edit chain_bounds)
-  Ring { corners, chain_bounds, bounds }
+  Ring { corners, chain_bounds, bounds, area }
+}
+
+// The products can be 1e100 times the area of a ring with long arms, so none may be rounded.
+fn add_twice_area(corners: [Point], edit sum: ExactSum) {
+  for at in 1..corners.size {
+    sum.add_product(corners[at - 1].x, corners[at].y)
+    sum.add_product(-corners[at - 1].y, corners[at].x)
+  }
 }
 
 // Records the box around a chain and those around its parts, and returns the first.
@@ -46,8 +64,13 @@ fn bound_chains(corners: [Point], edit chain_bounds: [Bounds]) -> Bounds {
   chain_bounds[middle]
 }
 
-// Negative for a hole.
-pub fn Ring.area(self) -> F64 { signed_area(@corners) }
+// It's rounded only once, since a vast hole may take away nearly all of a vast outline.
+pub fn area_of(rings: [Ring]) -> F64 {
+  if rings is [ring] { return ring.area }
+  var twice = ExactSum.new()
+  for ring in rings { add_twice_area(ring.corners, edit twice) }
+  twice.value() / 2.0
+}
 
 pub fn triangles_of(rings: [Ring]) -> List<Triangle> {
   var triangles = List<Triangle>()

@@ -16,8 +16,8 @@ fn Triangle.holds(self, point: Point) -> Bool {
 
 test "an outline adds area and a hole takes it away, whichever way they run" {
   corners = each(horseshoe, horseshoe.reversed(), horseshoe + [horseshoe[0]])
-  expect Ring.of(corners, :outline)?.area() == 7.0
-  expect Ring.of(corners, :hole)?.area() == -7.0
+  expect Ring.of(corners, :outline)?.area == 7.0
+  expect Ring.of(corners, :hole)?.area == -7.0
 }
 
 test "fewer than three corners make no ring" {
@@ -34,7 +34,7 @@ test "a ring winds around its arms, and not around the gap between them" {
 test "the triangles add up to the ring, however it's tangled" (pairs: List<(Step, Step)>) {
   ring = Ring.of(points(pairs), :outline) else return
   triangles = triangles_of([ring])
-  expect triangles.sum(triangle => triangle.sign * signed_area(triangle.corners)) == ring.area()
+  expect triangles.sum(triangle => triangle.sign * signed_area(triangle.corners)) == ring.area
 
   for cell in 0..64 {
     // No line through two corners comes near this point.
@@ -57,7 +57,7 @@ test "rounding doesn't change how a ring winds around a point that's level with 
   exact = Ring.of(points(pairs), :outline) else return
 
   // With no area, rounding would decide which way the ring runs.
-  if exact.area() == 0.0 { return }
+  if exact.area == 0.0 { return }
   rounded = try Ring.of(points(pairs).map(corner => nudged(edit rng, corner)), :outline)
   for cell in 0..72 {
     point = Point { x: F64(cell % 8) + 0.37, y: F64(cell / 8) }
