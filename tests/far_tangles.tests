@@ -1,6 +1,9 @@
 // Tangles on the map, in zones that reach far past it.
 
-import rezone { Polygon, Table, Zone }
+import math { tau }
+import random
+import rezone { Point, Polygon, Table, Zone }
+import ./drawing { moved, placed, random_shape }
 import ./shapes { box, box_corners, points }
 
 test "a tangle is refused though its zone reaches far past the map" {
@@ -24,4 +27,51 @@ test "holes that only touch are accepted in a vast mask" {
   table = Table.measure([box(0, 0, 30, 10)], targets, [mask])
   expect table.spread([300]).totals == [100, 100, 100]
   expect table.spread_balanced([300]).totals == [100, 100, 100]
+}
+
+test "a far outline or part doesn't widen what counts as touching, in any unit" {
+  // README.md's limit is 1e-13 of the coordinates, which here reach 1,000 units.
+  (depth, is_tangled) = each((0.6e-10, false), (1.5e-10, true))
+  (unit, far) = (each(1e-30, 1.0, 5e3, 1e30), each(1e5, 1e9, 1e14, 1e69))
+  towns: List<List<Point>> = [box_corners(999, 0, 1000, 1), box_corners(1000.0 - depth, 0, 1001, 1)]
+  as_holes: List<Polygon> = [Polygon { outline: box_corners(-far, -far, far, far), holes: towns }]
+  as_parts =
+    (towns + [points([(-far, -far), (far, far), (-far, far)])]).map(outline => Polygon { outline })
+
+  shape = each(as_holes, as_parts)
+  if is_tangled {
+    expect scaled(shape, unit) fails :tangled(_)
+  } else {
+    expect scaled(shape, unit) succeeds
+  }
+}
+
+fn scaled(shape: List<Polygon>, unit: F64) -> Zone {
+  moved(shape, point => Point { x: point.x * unit, y: point.y * unit })
+}
+
+test "a hole may stand on a long, slanted edge, but not cross it" (seed: u64) {
+  var rng = random.new(seed)
+  for _ in 0..10 {
+    // Past 1e14, rounding would move the edge too far, unless it goes through the origin.
+    (offset, digits) = [(0.0, 99), (0.0, 16), (1000.1, 14), (5e6, 14)][rng.below(4)]
+    (far, angle) = (F64(10).powi(rng.between(2, digits)), rng.float() * tau)
+    outline = box_corners(-far, 0, far, far)
+    standing = Polygon { outline, holes: [box_corners(10, 0, 20, 10)] }
+    crossing = Polygon { outline, holes: [box_corners(10, -0.5, 20, 10)] }
+    expect placed([[standing]], angle, offset) succeeds
+    expect placed([[crossing]], angle, offset) fails :tangled(_)
+  }
+}
+
+test "a sound zone isn't refused for rounding that falls near the origin" (seed: u64) {
+  var rng = random.new(seed)
+  shape = random_shape(edit rng)
+  origin = shape[0].outline[0]
+  for unit in [1e-90, 1.0, 1e6, 1e12, 1e90] {
+    expect moved(shape, point => Point {
+      x: (point.x - origin.x + 1e-16 * (rng.float() - 0.5)) * unit,
+      y: (point.y - origin.y + 1e-16 * (rng.float() - 0.5)) * unit,
+    }) succeeds
+  }
 }

@@ -109,3 +109,16 @@ test "a sound zone has its cells' area when the grid's outer lines are far past 
     expect stretched(polygons, xs, ys).area().is_near(area, 1e-12 * area)
   }
 }
+
+test "the same zones are accepted when the grid's outer lines are far past the map" (seed: u64) {
+  var rng = random.new(seed)
+  for _ in 0..50 {
+    polygons = random_polygons(edit rng)
+    (xs, ys) = (random_lines(edit rng), random_lines(edit rng))
+    if sound_cover(polygons) is not none {
+      expect stretched(polygons, xs, ys) succeeds
+    } else {
+      expect stretched(polygons, xs, ys) fails :tangled(_)
+    }
+  }
+}
