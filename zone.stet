@@ -1,9 +1,9 @@
 // A district, a grid square or a masked place: one or more polygons that have been checked.
 
 import ./geometry/area { Scale }
-import ./geometry/layer { Layer }
 import ./geometry/plane { Bounds, Point }
-import ./geometry/ring { Ring, Triangle, area_of, triangles_of }
+import ./geometry/ring { Ring, Triangle, area_of, bounds_of, triangles_of }
+import ./geometry/tangles { Frames }
 
 // Areas are sums of products of coordinates, and this keeps them far from overflowing an F64.
 const max_coordinate = 1e100
@@ -72,39 +72,25 @@ fn check_coordinates(points: [Point]) fails ZoneError {
 
 // Each part is given as the position at which its rings end.
 fn Zone.check_tangles(self, part_ends: [Size]) fails ZoneError {
-  scale = @scale() else return
-  check_turns(@rings, 1, scale)
+  frames = Frames(@rings)
+  check_turns(@rings, 1, frames)
 
   // Two faults can cancel in that sum, so each part and each ring has to be sound by itself too.
   var start = 0
   for end in part_ends {
     rings = @rings[start..end]
     start = end
-    if rings.size < @rings.size { check_turns(rings, 1, scale) }
+    if rings.size < @rings.size { check_turns(rings, 1, frames) }
     if rings.size == 1 { continue }
     for at, ring in rings {
-      check_turns(rings[at..at + 1], if ring.area < 0.0 { -1 } else { 1 }, scale)
+      check_turns(rings[at..at + 1], if ring.area < 0.0 { -1 } else { 1 }, frames)
     }
   }
 }
 
 // Together, the rings have to go around each place this many times, or not at all.
-fn check_turns(rings: [Ring], turns: Int, scale: Scale) fails ZoneError {
-  bounds = bounds_of(rings) else return
-  var tangle: Point? = none
-  Layer([rings]).clip(bounds.corners(), scale, piece => {
-    if piece.area.is_real() and piece.windings.any(winding => winding.turns != turns) {
-      tangle = piece.inner_point
-    }
-  })
-
-  if tangle is some(point) { fail :tangled(point) }
-}
-
-fn bounds_of(rings: [Ring]) -> Bounds? {
-  var bounds = (try rings.first()).bounds
-  for ring in rings { bounds = bounds.union(ring.bounds) }
-  bounds
+fn check_turns(rings: [Ring], turns: Int, frames: Frames) fails ZoneError {
+  if frames.find_tangle(rings, turns) is some(point) { fail :tangled(point) }
 }
 
 internal fn Zone.bounds(self) -> Bounds? { bounds_of(@rings) }

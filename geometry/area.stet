@@ -10,6 +10,8 @@ import ./plane { Bounds, Point, Segment, signed_area }
 // a few hundred roundings, which also covers coordinates that were printed to 15 digits.
 const relative_error = 1e-13
 
+pub fn touching_width(magnitude: F64) -> F64 { relative_error * magnitude }
+
 // A border's coordinates count as no more than this many times the width of a zone that it meets.
 // Otherwise the allowance for one that's drawn far past the map would swallow the whole zone.
 const max_border_ratio = 1e6
@@ -29,7 +31,7 @@ pub fn Area.of_piece(corners: [Point], magnitude: F64) -> Area {
   bounds = Bounds.around(corners)
   Area {
     value: signed_area(corners),
-    margin: relative_error * magnitude * (bounds.width() + bounds.height()),
+    margin: touching_width(magnitude) * (bounds.width() + bounds.height()),
   }
 }
 
@@ -58,5 +60,5 @@ pub fn Area.is_same(self, other: Area) -> Bool {
 
 // True if rounding in a border's ends could account for how far a point is from its line.
 pub fn is_on_line(border: Segment, point: Point) -> Bool {
-  border.side(point).abs() <= relative_error * border.magnitude_across() * border.span()
+  border.side(point).abs() <= touching_width(border.magnitude_across()) * border.span()
 }

@@ -15,6 +15,7 @@ pub data Winding { zone: Size, turns: Int }
 
 // Part of a clipped shape, which is wholly inside or wholly outside each zone.
 pub data Piece {
+  corners: [Point],
   area: Area,
   inner_point: Point,
   // In the zones' order, and leaving out those with no turns.
@@ -55,8 +56,15 @@ pub fn Layer.clip(self, shape: [Point], scale: Scale, visit: fn(Piece)) {
   clip.each_piece(shape, borders, clip.slack_at(scale.magnitude), corners => {
     point = inner_point(corners)
     @find_windings(point, edit windings)
-    visit(Piece { area: Area.of_piece(corners, magnitude), inner_point: point, windings })
+    visit(Piece { corners, area: Area.of_piece(corners, magnitude), inner_point: point, windings })
   })
+}
+
+// Each edge whose box meets the window, as it's drawn.
+pub fn Layer.edges_near(self, window: Bounds) -> List<Segment> {
+  var edges = List<Segment>()
+  @tree.each_near(window, at => @members[at].ring.add_edges_near(window, edit edges))
+  edges
 }
 
 // Returns the borders that pass through a shape, and the largest magnitude that its pieces'

@@ -48,6 +48,8 @@ pub fn Segment.bounds(self) -> Bounds { Bounds.at(@start).union(Bounds.at(@end))
 // Its width plus its height, which is near enough to its length.
 pub fn Segment.span(self) -> F64 { (@end.x - @start.x).abs() + (@end.y - @start.y).abs() }
 
+pub fn Segment.is_slanted(self) -> Bool { @start.x != @end.x and @start.y != @end.y }
+
 pub fn Segment.reversed(self) -> Segment { Segment { start: @end, end: @start } }
 
 // The size of the coordinates whose rounding moves the segment's line. That's just x for an upright
@@ -81,6 +83,17 @@ pub fn Bounds.union(self, other: Bounds) -> Bounds {
     right: max(@right, other.right),
     top: max(@top, other.top),
   }
+}
+
+// The ground that's in both boxes, or none if they at most touch.
+pub fn Bounds.overlap(self, other: Bounds) -> Bounds? {
+  (left, right) = (max(@left, other.left), min(@right, other.right))
+  (bottom, top) = (max(@bottom, other.bottom), min(@top, other.top))
+  if left < right and bottom < top { Bounds { left, bottom, right, top } } else { none }
+}
+
+pub fn Bounds.grown(self, by: F64) -> Bounds {
+  Bounds { left: @left - by, bottom: @bottom - by, right: @right + by, top: @top + by }
 }
 
 pub fn Bounds.width(self) -> F64 { @right - @left }

@@ -72,6 +72,26 @@ pub fn area_of(rings: [Ring]) -> F64 {
   twice.value() / 2.0
 }
 
+pub fn bounds_of(rings: [Ring]) -> Bounds? {
+  var bounds = (try rings.first()).bounds
+  for ring in rings { bounds = bounds.union(ring.bounds) }
+  bounds
+}
+
+// The size of the largest coordinate that's no larger than the limit, or 0 if there's none.
+pub fn magnitude_within(rings: [Ring], limit: F64) -> F64 {
+  var largest = 0.0
+  for ring in rings {
+    for corner in ring.corners {
+      for size in [corner.x.abs(), corner.y.abs()] {
+        if size <= limit { largest = max(largest, size) }
+      }
+    }
+  }
+
+  largest
+}
+
 pub fn triangles_of(rings: [Ring]) -> List<Triangle> {
   var triangles = List<Triangle>()
   for ring in rings { add_triangles(ring.corners, edit triangles) }

@@ -85,11 +85,12 @@ fn random_lines(edit rng: random.Rng) -> List<F64> {
   [start - ends[0], start, start + 10.0, start + 10.0 + ends[1]]
 }
 
+fn on_lines(corner: Point, xs: [F64], ys: [F64]) -> Point {
+  Point { x: xs[corner.x.to_int_clamped()], y: ys[corner.y.to_int_clamped()] }
+}
+
 fn stretched(polygons: List<Polygon>, xs: [F64], ys: [F64]) -> Zone {
-  moved(polygons, point => Point {
-    x: xs[point.x.to_int_clamped()],
-    y: ys[point.y.to_int_clamped()],
-  })
+  moved(polygons, corner => on_lines(corner, xs, ys))
 }
 
 test "a sound zone has its cells' area when the grid's outer lines are far past the map" (
@@ -110,6 +111,18 @@ test "a sound zone has its cells' area when the grid's outer lines are far past 
   }
 }
 
+// Without one, a tangle can be the same figure as rounding on a map in very small units.
+fn has_coordinate_on_map(polygons: [Polygon], xs: [F64], ys: [F64]) -> Bool {
+  rings = polygons.flat_map(polygon => [polygon.outline] + polygon.holes)
+  rings
+    .filter(ring => cover_of(ring).any(count => count != 0))
+    .flat_map(ring => ring)
+    .any(corner => {
+      place = on_lines(corner, xs, ys)
+      0.0 < place.x.abs() <= 1e9 or 0.0 < place.y.abs() <= 1e9
+    })
+}
+
 test "the same zones are accepted when the grid's outer lines are far past the map" (seed: u64) {
   var rng = random.new(seed)
   for _ in 0..50 {
@@ -117,7 +130,7 @@ test "the same zones are accepted when the grid's outer lines are far past the m
     (xs, ys) = (random_lines(edit rng), random_lines(edit rng))
     if sound_cover(polygons) is not none {
       expect stretched(polygons, xs, ys) succeeds
-    } else {
+    } else if has_coordinate_on_map(polygons, xs, ys) {
       expect stretched(polygons, xs, ys) fails :tangled(_)
     }
   }
