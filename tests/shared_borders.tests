@@ -2,7 +2,7 @@
 
 import math { tau }
 import random
-import rezone { Table, Zone }
+import rezone { Point, Table, Zone }
 import ./drawing { placed, solid }
 import ./shapes { box_corners, on_grid, points }
 
@@ -76,4 +76,32 @@ test "a thin overlap is found however many zones share a border through it" (see
     overlap => overlap.area.is_near(8000, 100.0 * limit)
   )
   expect masked.rows[0].masked_area.is_near(8000, 100.0 * limit)
+}
+
+// Corners that are 1,000 from the origin, with this many steps to a whole turn.
+fn arc(corners: Int, steps: Int) -> List<Point> {
+  List.filled_by(corners, at => {
+    angle = tau * F64(at) / F64(steps)
+    Point { x: 1000.0 * angle.cos(), y: 1000.0 * angle.sin() }
+  })
+}
+
+test "seven copies of a smooth target divide its ground" {
+  source = Zone.polygon(on_grid(box_corners(-2000, -2000, 2000, 2000)))
+  table = Table.measure([source], List.filled(7, Zone.polygon(on_grid(arc(20_000, 20_000)))))
+  expect table.rows[0].overlaps.map(overlap => overlap.area.round_to(1))
+    == List.filled(7, 3_141_592.6)
+  for spread in [table.spread([16_000_000]), table.spread_balanced([16_000_000])] {
+    expect spread.totals.all(total => total is some(448_798 | 448_799))
+  }
+}
+
+test "seven different targets may share a smooth border" {
+  source = Zone.polygon(on_grid(box_corners(-2000, 0, 2000, 2000)))
+  targets = List.filled_by(7, at => {
+    Zone.polygon(on_grid(arc(20_001, 40_000) + [Point { x: 0, y: -100.0 * F64(at + 1) }]))
+  })
+
+  row = Table.measure([source], targets).rows[0]
+  expect row.overlaps.map(overlap => overlap.area.round_to(1)) == List.filled(7, 1_570_796.3)
 }
