@@ -83,3 +83,16 @@ test "borders that differ only by rounding make no more than a few pieces" (seed
 
   expect pieces.size <= 4
 }
+
+// Uneven cuts take off one edge at a time, which leaves a piece with a corner for each of them.
+test "a round border is cut evenly, however many zones share it" {
+  (copies, turn) = (each(1..=30), each(tau, tau / 2.0))
+  rim = List.filled_by(1001, at => {
+    angle = turn * F64(at) / 1000.0
+    Point { x: 2.0 + angle.cos(), y: 2.0 + angle.sin() }
+  })
+
+  borders =
+    List.filled_by(1000 * copies, at => Segment { start: rim[at % 1000], end: rim[at % 1000 + 1] })
+  expect pieces_of(borders).map(piece => piece.size).max() is some(most) and most < 20
+}
