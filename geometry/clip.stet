@@ -1,5 +1,6 @@
 // Clips a convex shape along borders, into convex pieces that no border passes through.
 
+import random
 import ./plane { Bounds, Point, Segment }
 
 // With no more borders than this, looking for an even cut costs more than it saves.
@@ -79,8 +80,7 @@ fn choose_cut(borders: [Segment], slack: F64) -> Segment {
   var best = borders[borders.size / 2]
   if borders.size <= few_borders { return best }
 
-  x = sample_median(borders, border => border.start.x)
-  y = sample_median(borders, border => border.start.y)
+  Point { x, y } = sample_median(borders)
   upright = Segment { start: Point { x, y: 0.0 }, end: Point { x, y: 1.0 } }
   level = Segment { start: Point { x: 0.0, y }, end: Point { x: 1.0, y } }
 
@@ -93,14 +93,19 @@ fn choose_cut(borders: [Segment], slack: F64) -> Segment {
   best
 }
 
-fn sample_median(borders: [Segment], coordinate: fn(Segment) -> F64) -> F64 {
-  var sample = [0.0; 7]
-  for at in 0..sample.size {
-    sample[at] = coordinate(borders[at * borders.size / sample.size])
+// Evenly spaced samples could all fall at the same place on a border that several zones share, so
+// these are scattered. Each cut changes the seed, so a poor sample isn't drawn again.
+fn sample_median(borders: [Segment]) -> Point {
+  var rng = random.new(u64(borders.size))
+  var xs = [0.0; 7], ys = [0.0; 7]
+  for at in 0..xs.size {
+    corner = borders[(at * borders.size + rng.below(borders.size)) / xs.size].start
+    (xs[at], ys[at]) = (corner.x, corner.y)
   }
 
-  sample.sort_by(value => value)
-  sample[sample.size / 2]
+  xs.sort_by(x => x)
+  ys.sort_by(y => y)
+  Point { x: xs[xs.size / 2], y: ys[ys.size / 2] }
 }
 
 // An estimate, which is infinite if one side of the cut would keep every border.
