@@ -1,0 +1,87 @@
+// Times long roads over a million squares, whole and as four-sided parts, and checks that the two
+// agree.
+
+import math { tau }
+import rezone { Point, Polygon, Table, Zone }
+
+data WrongAnswer { map: Text }
+data TooSlow { map: Text }
+
+// They take about as long as each other. This leaves room for a busy machine.
+const max_slowdown = 5
+
+// Each corner on one side is across from that on the other.
+data Road { left: List<Point>, right: List<Point> }
+
+fn Road.whole(self) -> Zone { Zone.polygon(@left + @right.reversed()) }
+
+fn Road.in_parts(self) -> Zone {
+  Zone.of_parts(List.filled_by(@left.size - 1, at => Polygon {
+    outline: [@left[at], @left[at + 1], @right[at + 1], @right[at]],
+  }))
+}
+
+fn on_grid(x: F64, y: F64) -> Point { Point { x: x + 500_000.0, y: y + 5_000_000.0 } }
+
+// Roads that are 10 wide and 50 apart. `place` is given how far a corner is along its road, from 0
+// to 1, and how far it is from the first road.
+fn roads(count: Int, place: fn(F64, F64) -> Point) -> List<Road> {
+  List.filled_by(count, road => Road {
+    left: List.filled_by(101, at => place(F64(at) / 100.0, 50.0 * F64(road))),
+    right: List.filled_by(101, at => place(F64(at) / 100.0, 50.0 * F64(road) + 10.0)),
+  })
+}
+
+fn around(center: F64, radius: F64, turns: F64) -> Point {
+  on_grid(center + radius * (turns * tau).cos(), center + radius * (turns * tau).sin())
+}
+
+fn bend(along: F64, across: F64) -> Point { around(0, 30_000.0 + across, along / 4.0) }
+
+// Returns the table of the whole roads.
+fn compare(map: Str, all: [Road], squares: [Zone]) -> Table {
+  (whole, in_parts) = (all.map(road => road.whole()), all.map(road => road.in_parts()))
+  start = Clock.monotonic()
+  table = Table.measure(whole, squares)
+  middle = Clock.monotonic()
+  expected = Table.measure(in_parts, squares)
+  (whole_time, parts_time) = (middle - start, Clock.monotonic() - middle)
+  Console.print("{map}: measured whole in {whole_time}, and in parts in {parts_time}")
+
+  for source, row in table.rows {
+    var errors = Map.of(expected.rows[source].overlaps, overlap => (overlap.target, overlap.area))
+    for overlap in row.overlaps { errors.get_or_insert(overlap.target, 0.0) -= overlap.area }
+    if row.uncovered_area > 0.0 or errors.any((_, error) => error.abs() > 0.01) {
+      fail WrongAnswer { map }
+    }
+  }
+
+  if whole_time > parts_time * max_slowdown { fail TooSlow { map } }
+  table
+}
+
+fn check_forty_bends(squares: [Zone]) {
+  map = "forty bends"
+  table = compare(map, roads(40, bend), squares)
+  areas = table.rows.map(row => row.overlaps.sum(overlap => overlap.area))
+  if areas[0].round() != 471_298.0 or areas.sum().round() != 19_464_508.0 {
+    fail WrongAnswer { map }
+  }
+
+  counts = List.filled(40, 1000)
+  for spread in [table.spread(counts), table.spread_balanced(counts)] {
+    placed = spread.totals.sum(total => total else 0)
+    if placed != 40_000 or spread.splits.any(split => split.remainder != 0) {
+      fail WrongAnswer { map }
+    }
+  }
+}
+
+fn main() {
+  squares = List.filled_by(1_000_000, at => {
+    (x, y) = (50.0 * F64(at % 1000), 50.0 * F64(at / 1000))
+    Zone.rectangle(on_grid(x, y), on_grid(x + 50.0, y + 50.0))
+  })
+
+  check_forty_bends(squares)
+}
