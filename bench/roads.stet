@@ -1,5 +1,5 @@
 // Times long roads over a million squares, whole and as four-sided parts, and checks that the two
-// agree.
+// agree. The argument, if there is one, is how many roads there are of each shape, up to 400.
 
 import math { tau }
 import rezone { Point, Polygon, Table, Zone }
@@ -13,7 +13,10 @@ const max_slowdown = 5
 // Each corner on one side is across from that on the other.
 data Road { left: List<Point>, right: List<Point> }
 
-fn Road.whole(self) -> Zone { Zone.polygon(@left + @right.reversed()) }
+fn Road.whole(self) -> Zone {
+  is_loop = @left.first() == @left.last()
+  if is_loop { Zone.polygon(@right, [@left]) } else { Zone.polygon(@left + @right.reversed()) }
+}
 
 fn Road.in_parts(self) -> Zone {
   Zone.of_parts(List.filled_by(@left.size - 1, at => Polygon {
@@ -37,6 +40,18 @@ fn around(center: F64, radius: F64, turns: F64) -> Point {
 }
 
 fn bend(along: F64, across: F64) -> Point { around(0, 30_000.0 + across, along / 4.0) }
+
+fn slope(along: F64, across: F64) -> Point { on_grid(49_999.3 * along, 29_000.7 * along + across) }
+
+fn wave(along: F64, across: F64) -> Point {
+  on_grid(50_000.0 * along, 10_000.0 + 3000.0 * (20.0 * along).sin() + across)
+}
+
+fn ring(along: F64, across: F64) -> Point { around(25_000, 4000.0 + across, along.floor_mod(1)) }
+
+fn spiral(along: F64, across: F64) -> Point {
+  around(25_000, 1000.0 + 3000.0 * along + across, 2.0 * along)
+}
 
 // Returns the table of the whole roads.
 fn compare(map: Str, all: [Road], squares: [Zone]) -> Table {
@@ -84,4 +99,11 @@ fn main() {
   })
 
   check_forty_bends(squares)
+
+  count = Env.args().first()?.to_int() else 100
+  _ = compare("bends", roads(count, bend), squares)
+  _ = compare("slopes", roads(count, slope), squares)
+  _ = compare("waves", roads(count, wave), squares)
+  _ = compare("rings", roads(count, ring), squares)
+  _ = compare("spirals", roads(count, spiral), squares)
 }
