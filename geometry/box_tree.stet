@@ -42,16 +42,23 @@ fn arrange(edit nodes: [Node]) {
 }
 
 // Calls `visit` with the position of each box that meets the window, in no particular order.
-pub fn BoxTree.each_near(self, window: Bounds, visit: fn(Size)) { search(@nodes, window, visit) }
+pub fn BoxTree.each_near(self, window: Bounds, visit: fn(Size)) {
+  @each_where(bounds => bounds.meets(window), visit)
+}
+
+// Likewise for each box that passes a test. Any box around one that passes has to pass too.
+pub fn BoxTree.each_where(self, passes: fn(Bounds) -> Bool, visit: fn(Size)) {
+  search(@nodes, passes, visit)
+}
 
 // allow(deep-input): each call has half as much as its caller.
-fn search(nodes: [Node], window: Bounds, visit: fn(Size)) {
+fn search(nodes: [Node], passes: fn(Bounds) -> Bool, visit: fn(Size)) {
   claim terminates
 
   middle = nodes.size / 2
   node = nodes.get(middle) else return
-  if not node.subtree_bounds.meets(window) { return }
-  if node.bounds.meets(window) { visit(node.item) }
-  search(nodes[..middle], window, visit)
-  search(nodes[middle + 1..], window, visit)
+  if not passes(node.subtree_bounds) { return }
+  if passes(node.bounds) { visit(node.item) }
+  search(nodes[..middle], passes, visit)
+  search(nodes[middle + 1..], passes, visit)
 }

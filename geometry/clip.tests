@@ -51,6 +51,17 @@ test "the pieces fill the shape, and no border passes through one" (
   }
 }
 
+test "a border's box is outside a shape only if the border doesn't pass through it" (
+  ends: (Step, Step, Step, Step),
+) {
+  (x1, y1, x2, y2) = ends
+  border = Segment { start: point(x1, y1), end: point(x2, y2) }
+  bounds = border.bounds()
+  expect bounds.is_outside(triangle)
+    == (bounds.right < 0.0 or bounds.top < 0.0 or bounds.left + bounds.bottom > 8.0)
+  expect not (bounds.is_outside(triangle) and passes_through(border, triangle))
+}
+
 fn is_well_inside(spot: Point, corners: [Point]) -> Bool {
   for at, start in corners {
     end = corners[(at + 1) % corners.size]

@@ -73,27 +73,32 @@ fn Layer.borders_through(self, shape: [Point], magnitude: F64) -> (List<Segment>
   window = Bounds.around(shape)
   reach = 2.0 * magnitude
   var near = List<Segment>(), largest = magnitude
-  @tree.each_near(window, at => {
-    ring = @members[at].ring
-    first = near.size
-    ring.add_edges_near(window, edit near)
 
-    // The margin already covers the rounding of a ring of about the same magnitude.
-    if ring.bounds.magnitude() <= reach { return }
-    for edit border in near[first..] {
-      // A border that only touches the shape cuts nothing, but its rounding can still put a sliver
-      // on its wrong side.
-      if shape.any(corner => is_on_line(border, corner)) {
-        largest = max(largest, border.magnitude_across())
+  // A long, slanted shape meets few of the rings that its box does.
+  @tree.each_where(
+    bounds => bounds.meets(window) and not bounds.is_outside(shape),
+    at => {
+      ring = @members[at].ring
+      first = near.size
+      ring.add_edges_near(window, edit near)
+
+      // The margin already covers the rounding of a ring of about the same magnitude.
+      if ring.bounds.magnitude() <= reach { return }
+      for edit border in near[first..] {
+        // A border that only touches the shape cuts nothing, but its rounding can still put a
+        // sliver on its wrong side.
+        if shape.any(corner => is_on_line(border, corner)) {
+          largest = max(largest, border.magnitude_across())
+        }
+
+        // Cutting by ends that are far away would lose the digits of the shape's own corners.
+        as_drawn = border.bounds().magnitude()
+        if as_drawn <= reach { continue }
+        border = border.trimmed(reach)
+        if clip.passes_through(border, shape) { largest = max(largest, as_drawn) }
       }
-
-      // Cutting by ends that are far away would lose the digits of the shape's own corners.
-      as_drawn = border.bounds().magnitude()
-      if as_drawn <= reach { continue }
-      border = border.trimmed(reach)
-      if clip.passes_through(border, shape) { largest = max(largest, as_drawn) }
-    }
-  })
+    },
+  )
 
   borders = clip.borders_through(shape, near)
   for border in borders { largest = max(largest, border.bounds().magnitude()) }

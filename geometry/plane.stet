@@ -121,6 +121,22 @@ pub fn Bounds.meets(self, other: Bounds) -> Bool {
   @left <= other.right and other.left <= @right and @bottom <= other.top and other.bottom <= @top
 }
 
+// True if the box is wholly beyond an edge of a convex, counterclockwise shape.
+pub fn Bounds.is_outside(self, shape: [Point]) -> Bool {
+  var start = shape[shape.size - 1]
+  for end in shape {
+    innermost = Point {
+      x: if end.y > start.y { @left } else { @right },
+      y: if end.x > start.x { @top } else { @bottom },
+    }
+
+    if Segment { start, end }.side(innermost) < 0.0 { return true }
+    start = end
+  }
+
+  false
+}
+
 // The area of a triangle or a convex piece, which is negative if it runs clockwise. It's rounded as
 // coarsely as the area of the box around it, so it won't do for a ring.
 pub fn signed_area(corners: [Point]) -> F64 {
