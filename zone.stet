@@ -3,6 +3,7 @@
 import ./geometry/area { Scale }
 import ./geometry/plane { Bounds, Point }
 import ./geometry/ring { Ring, Triangle, area_of, bounds_of, triangles_of }
+import ./geometry/slender { is_slender, triangles_of_piece }
 import ./geometry/tangles { Frames }
 
 // Areas are sums of products of coordinates, and this keeps them far from overflowing an F64.
@@ -11,7 +12,11 @@ const max_coordinate = 1e100
 // A ring may run either way, and may end with its first point or not.
 pub data Polygon { outline: List<Point>, holes: List<List<Point>> = [] }
 
-pub type Zone { internal rings: List<Ring> }
+pub type Zone {
+  internal rings: List<Ring>,
+  // Only a slender zone has these, and is measured by them in place of its rings' triangles.
+  inner_triangles: List<Triangle>?,
+}
 
 pub type ZoneError =
   | bad_coordinate(Point)
@@ -57,9 +62,15 @@ pub fn Zone.of_parts(parts: [Polygon]) -> Zone fails ZoneError {
     part_ends.push(rings.size)
   }
 
-  zone = Zone { rings }
-  zone.check_tangles(part_ends)
-  zone
+  // Looking for tangles cuts the zone into the pieces that a slender one needs.
+  frames = Frames(rings)
+  var inner_triangles: List<Triangle>? = if is_slender(rings) { List<Triangle>() } else { none }
+  check_turns(rings, 1, frames, (piece, magnitude) => {
+    if edit inner_triangles is some(kept) { kept.append(triangles_of_piece(piece, magnitude)) }
+  })
+
+  check_parts(rings, part_ends, frames)
+  Zone { rings, inner_triangles }
 }
 
 fn check_coordinates(points: [Point]) fails ZoneError {
@@ -70,27 +81,27 @@ fn check_coordinates(points: [Point]) fails ZoneError {
   }
 }
 
+// Two faults can cancel in the whole zone, so each part and each ring has to be sound by itself.
 // Each part is given as the position at which its rings end.
-fn Zone.check_tangles(self, part_ends: [Size]) fails ZoneError {
-  frames = Frames(@rings)
-  check_turns(@rings, 1, frames)
-
-  // Two faults can cancel in that sum, so each part and each ring has to be sound by itself too.
+fn check_parts(all: [Ring], part_ends: [Size], frames: Frames) fails ZoneError {
   var start = 0
   for end in part_ends {
-    rings = @rings[start..end]
+    rings = all[start..end]
     start = end
-    if rings.size < @rings.size { check_turns(rings, 1, frames) }
+    if rings.size < all.size {
+      check_turns(rings, 1, frames, (_, _) => {})
+    }
+
     if rings.size == 1 { continue }
     for at, ring in rings {
-      check_turns(rings[at..at + 1], if ring.area < 0.0 { -1 } else { 1 }, frames)
+      check_turns(rings[at..at + 1], if ring.area < 0.0 { -1 } else { 1 }, frames, (_, _) => {})
     }
   }
 }
 
 // Together, the rings have to go around each place this many times, or not at all.
-fn check_turns(rings: [Ring], turns: Int, frames: Frames) fails ZoneError {
-  if frames.find_tangle(rings, turns) is some(point) { fail :tangled(point) }
+fn check_turns(rings: [Ring], turns: Int, frames: Frames, visit: fn([Point], F64)) fails ZoneError {
+  if frames.find_tangle(rings, turns, visit) is some(point) { fail :tangled(point) }
 }
 
 internal fn Zone.bounds(self) -> Bounds? { bounds_of(@rings) }
@@ -101,6 +112,6 @@ internal fn Zone.scale(self) -> Scale? {
 }
 
 // Signed triangles that add up to the zone.
-internal fn Zone.triangles(self) -> List<Triangle> { triangles_of(@rings) }
+internal fn Zone.triangles(self) -> List<Triangle> { @inner_triangles else triangles_of(@rings) }
 
 pub fn Zone.area(self) -> F64 { area_of(@rings) }

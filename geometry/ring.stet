@@ -98,8 +98,9 @@ pub fn triangles_of(rings: [Ring]) -> List<Triangle> {
   triangles
 }
 
+// Adds triangles that add up to what's between a chain and the line that joins its ends.
 // allow(deep-input): each call has half as much as its caller.
-fn add_triangles(chain: [Point], edit triangles: List<Triangle>) {
+pub fn add_triangles(chain: [Point], edit triangles: List<Triangle>) {
   claim terminates
 
   if chain.size <= 2 { return }

@@ -41,8 +41,9 @@ pub fn Frames.new(rings: [Ring]) -> Frames {
 }
 
 // Returns a place that the rings go around, but not this many times. They have to be among those
-// that the frames were made for.
-pub fn Frames.find_tangle(self, rings: [Ring], turns: Int) -> Point? {
+// that the frames were made for. `visit` gets each convex piece that they do go around that often,
+// and its frame's magnitude.
+pub fn Frames.find_tangle(self, rings: [Ring], turns: Int, visit: fn([Point], F64)) -> Point? {
   bounds = try bounds_of(rings)
   layer = Layer([rings])
   var tangle: Point? = none
@@ -55,10 +56,10 @@ pub fn Frames.find_tangle(self, rings: [Ring], turns: Int) -> Point? {
 
     // With no area in the scale, no long edge widens the margins of the whole window.
     layer.clip(window.corners(), Scale { magnitude, area: 0.0 }, piece => {
-      is_wrong = piece.windings.any(winding => winding.turns != turns)
-      if is_wrong
-          and piece.area.is_real()
-          and not long_edges.any(edge => edge.excuses(piece.corners)) {
+      winding = piece.windings.first() else return
+      if winding.turns == turns {
+        visit(piece.corners, magnitude)
+      } else if piece.area.is_real() and not long_edges.any(edge => edge.excuses(piece.corners)) {
         tangle = piece.inner_point
       }
     })
