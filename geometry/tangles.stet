@@ -13,6 +13,10 @@ import ./ring { Ring, bounds_of, magnitude_within }
 // by a rounding are the same figure as squares drawn out to 1e17 that overlap by 10.
 const map_limit = 1e9
 
+// A level or upright edge that reaches no further than a national grid does may have been worked
+// out from coordinates as large as its own. A longer one was drawn out, which doesn't move it.
+const grid_limit = 1e7
+
 // A ring starts a new frame if the next larger one reaches this many times as far.
 const frame_ratio = 8.0
 
@@ -94,13 +98,13 @@ fn Frames.each_window(self, bounds: Bounds, visit: fn(Bounds, F64)) {
 // An edge that reaches past a frame, and the magnitude at which it's rounded there.
 data LongEdge { line: Segment, magnitude: F64 }
 
-// Rounding its far ends doesn't move a level or upright edge, so those are left out.
 fn long_edges_near(window: Bounds, magnitude: F64, layer: Layer) -> List<LongEdge> {
   // A frame of a size that no map has in ordinary units serves as its own unit.
   unit = if 1.0 <= magnitude <= map_limit { 1.0 } else { magnitude }
   layer.edges_near(window.grown(unit)).filter_map(line => {
     reach = line.bounds().magnitude()
-    if reach <= magnitude or not line.is_slanted() { return none }
+    is_rounded = line.is_slanted() or reach <= grid_limit * unit
+    if reach <= magnitude or not is_rounded { return none }
     LongEdge { line, magnitude: unit * magnitude_to_allow(reach / unit) }
   })
 }

@@ -75,3 +75,9 @@ test "a sound zone isn't refused for rounding that falls near the origin" (seed:
     }) succeeds
   }
 }
+
+test "on the map, a small hole only touches a long, level edge by that edge's limit" {
+  outline = box_corners(-1e6, 0, 1e6, 1e6)
+  expect Zone.polygon(outline, [box_corners(0, -0.6e-7, 10, 10)]) succeeds
+  expect Zone.polygon(outline, [box_corners(0, -1.5e-7, 10, 10)]) fails :tangled(_)
+}
