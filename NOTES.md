@@ -1,7 +1,7 @@
 # Notes
 
 ## Open questions about the spec
-- **Where does the map end, for finding tangles?** A zone is made without the map, and unit squares that overlap by a rounding are the same figure as squares drawn out to 1e17 that overlap by 10. So the map is taken to be wherever the zone has a ring that's much smaller than the rest, and also everything within 1e9 of the origin. That leaves one gap in rule 14: a zone that reaches past about 1e24, and whose coordinates are all 0 or past 1e9, is taken for a map in very small units. And a map in units so small that it reaches past about 1e15 may be refused for rounding that falls at the origin.
+- **Where does the map end, for finding tangles?** A zone is made without the map, and unit squares that overlap by a rounding are the same figure as squares drawn out to 1e17 that overlap by 10. So the map is taken to be wherever the zone has a ring that's much smaller than the rest, and also everything within 1e9 of the origin. That leaves one gap in rule 14: a zone that reaches past about 1e24, and whose coordinates are all 0 or past 1e9, is taken for a map in very small units. And a map in units so small that it reaches past 1e9 may be refused for rounding that falls at the origin.
 
 ## Rules that must always hold
 1. Nobody is lost or counted twice: what a source gives to the targets, plus its remainder, is exactly its count.

@@ -129,15 +129,19 @@ Levels are checked after the counts, and fail with a `LevelError`. It's `:wrong_
   - A source may not: draw "the rest of the world" just past the map. If its coordinates are some 1e13 times a target's width, that target gets no data from it.
   - It's judged on a source's whole overlap with a target. A speck can be missed if the two also share a long border, or the target lies in a bay or a hole of the source. So can a speck of unmasked ground, if the mask follows the source's border. On a national grid, that's about 10 cm square for 10 km of straight border, 50 cm for 30 km of rough shore, and 5 m for 6,000 km of it.
   - Those two effects multiply, since a far-off edge widens the allowance along all of a source's shared border. With a mask drawn out to 1e12, a source 400 km square lost an enclave 150 m square. **So draw zones just past the map.**
+  - Other targets' borders don't add to it, however many of them run through the overlap.
+- **A tangle is judged by the coordinates where it is,** so one on the map is refused however far the rest of its zone reaches. The map is taken to end at 1e9.
+  - Where only long edges meet, rings may overlap by up to about 1e-4 and still count as touching. Beside a slanted edge that's drawn out past 1e12, they may overlap by the rounding of its ends, which is 0.02 at 1e14, and is never taken for more than about 1.
+  - A zone that reaches past about 1e24, and whose coordinates are all 0 or past 1e9, is taken for a map in very small units.
 - **`spread` rounds by largest remainder,** one source at a time.
 - **Dues come from the table's weights,** in both spreads. Areas are floats, so a count with more digits than they have (15 at best) is conserved, but may be more than a unit from its share by true area. A 300 m plot on a national grid has about 11.
 - **Targets may overlap each other,** and then divide the count on their common ground equally. But deeply overlapping targets or masks are slow: 2,000 catchments of radius 5 km, in a 20 km square, take nearly two minutes.
 - **A target that's wholly masked** has a count of 0 if it overlaps a source, but no average or majority. The count of a wholly masked source is all remainder.
 
 ## How it works
-Each source is cut into signed triangles, which add up to it whatever its shape. Each triangle is clipped along the borders of the targets and the mask, and the pieces' signed areas are added up for each target. The table keeps those areas, and a whole-number weight for each, by which counts are divided.
+Each source is cut into signed triangles, which add up to it whatever its shape. Each triangle is clipped along the borders of the targets and the mask, and the pieces' signed areas are added up for each target. The table keeps those areas, and a whole-number weight for each, by which counts are divided. A slender source, such as a road, is cut into convex pieces first, so that its triangles stay inside it.
 
-On one core, measuring a million squares against a million others takes about 6 s, and two shores of a million corners each take 1 to 3 s. Thousands of long, slanted edges side by side are much slower: a comb with 10,000 teeth takes about 30 s. Zones that are nested on both sides, like contour bands, take cubic time: 125 bands against 125 take about 12 s. Dropping slivers from the million squares takes about 0.1 s. bench/main.stet times these, given the argument 1000000.
+On one core, measuring a million squares against a million others takes about 6 s, and two shores of a million corners each take 1 to 3 s. Thousands of long, slanted edges side by side are much slower: a comb with 10,000 teeth takes about 40 s as a target. Measuring 125 contour bands against themselves takes under 1 s. Dropping slivers from the million squares takes about 0.1 s. bench/main.stet times these, given the argument 1000000. Four hundred curved roads over a million squares take about 4 s, whole or in parts, which bench/roads.stet times, given the argument 400.
 
 The balanced spread treats the dues as flows in a network, from the sources through the targets to each running total. It rounds them a binary digit at a time, by sending amounts around cycles. Balancing 100,000 squares over 100,000 others that each overlap four takes about 1 s, or 2 to 3 s with 20 levels. One source over 100,000 targets takes under 1 s. Half a million squares take 10 to 20 s and about 1 GB. bench/balanced.stet times these, given the argument 100000.
 
@@ -178,14 +182,16 @@ Majorities and regions are proved with Ints as the categories and labels. Other 
 - **The areas and weights in the table,** and so that counts, averages and majorities follow the true areas. All of them are compared with a separate, slow way of measuring, on random maps that are also turned and moved. The maps have many sources, masks, holes, several parts and long outlines. They're compared again after slivers are dropped.
 - That no measured area is negative, and so that a minimum of 0 finds no slivers.
 - **That zones which only touch exchange nothing.** Overlaps and gaps are tried at 0.6 and 1.5 times the limit above, and small zones along very long borders.
+- That an overlap isn't lost because other zones share a border there, with up to 100 of them along one line.
+- That a ring's direction and first corner change no area, with arms out to 1e100.
 - **How wide the allowance for a tie is,** which category wins a tie, and the winner's `share`.
 - **That a balanced spread's running totals and sum of remainders are fair, and the rule of a billionth.** Random maps and levels are judged by the whole definition, in exact fractions.
 - That `spread` gives spare units to the largest fractions.
 - The order of regions, and which refusal a balanced spread or `without_slivers` gives.
-- Which zones are refused.
+- Which zones are refused, including those that reach far past the map.
 - That making zones, measuring, dropping slivers, balancing, `average` and `majority` don't panic.
 
-test/large_maps.sh checks the total areas, counts and dropped slivers of maps with 100,000 zones or corners, and test/large_balanced.sh checks balanced totals at that size.
+test/large_maps.sh checks the total areas, counts and dropped slivers of maps with 100,000 zones or corners, and test/large_balanced.sh checks balanced totals at that size. test/long_roads.sh checks that whole roads have the same overlaps as their parts, and take no more than five times as long.
 
 ## What's checked at run time
 As a table is made, it's checked that its overlaps name only its own targets, and that their unmasked areas are finite.

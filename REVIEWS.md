@@ -1,5 +1,7 @@
 # Reviews
 
+Five of the six bugs below have been fixed. The owner accepted the other, that deeply overlapping catchments are slow, and has settled the named gaps that NOTES.md lists.
+
 ## 2027-01-08, at 3ba4107
 I found three bugs, all in making zones or measuring them. I found none in dropping slivers, either spread, regions, averages or majorities.
 
