@@ -96,6 +96,17 @@ test "seven copies of a smooth target divide its ground" {
   }
 }
 
+test "any number of copies of a smooth target each have the same overlap" {
+  set_time_limit(120s)
+  copies = each(1..=16)
+  source = Zone.polygon(on_grid(box_corners(-2000, -2000, 2000, 2000)))
+  row = Table.measure(
+    [source],
+    List.filled(copies, Zone.polygon(on_grid(arc(20_000, 20_000)))),
+  ).rows[0]
+  expect row.overlaps.map(overlap => overlap.area.round_to(1)) == List.filled(copies, 3_141_592.6)
+}
+
 test "seven different targets may share a smooth border" {
   source = Zone.polygon(on_grid(box_corners(-2000, 0, 2000, 2000)))
   targets = List.filled_by(7, at => {
