@@ -131,7 +131,7 @@ Levels are checked after the counts, and fail with a `LevelError`. It's `:wrong_
   - Those two effects multiply, since a far-off edge widens the allowance along all of a source's shared border. With a mask drawn out to 1e12, a source 400 km square lost an enclave 150 m square. **So draw zones just past the map.**
   - Other targets' borders don't add to it, however many of them run through the overlap.
 - **A tangle is judged by the coordinates where it is,** so one on the map is refused however far the rest of its zone reaches. The map is taken to end at 1e9.
-  - Where only long edges meet, rings may overlap by up to about 1e-4 and still count as touching. Beside a slanted edge that's drawn out past 1e12, they may overlap by the rounding of its ends, which is 0.02 at 1e14, and is never taken for more than about 1.
+  - Rings that themselves reach far may overlap there by up to about 1e-4 and still count as touching. Beside a slanted edge that's drawn out past 1e12, they may overlap by the rounding of its ends, which is 0.02 at 1e14, and is never taken for more than about 1.
   - A zone that reaches past about 1e24, and whose coordinates are all 0 or past 1e9, is taken for a map in very small units.
 - **`spread` rounds by largest remainder,** one source at a time.
 - **Dues come from the table's weights,** in both spreads. Areas are floats, so a count with more digits than they have (15 at best) is conserved, but may be more than a unit from its share by true area. A 300 m plot on a national grid has about 11.
