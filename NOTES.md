@@ -1,8 +1,5 @@
 # Notes
 
-## Open questions about the spec
-- **Where does the map end, for finding tangles?** A zone is made without the map, and unit squares that overlap by a rounding are the same figure as squares drawn out to 1e17 that overlap by 10. So the map is taken to be wherever the zone has a ring that's much smaller than the rest, and also everything within 1e9 of the origin. That leaves one gap in rule 14: a zone that reaches past about 1e24, and whose coordinates are all 0 or past 1e9, is taken for a map in very small units. And a map in units so small that it reaches past 1e9 may be refused for rounding that falls at the origin.
-
 ## Rules that must always hold
 1. Nobody is lost or counted twice: what a source gives to the targets, plus its remainder, is exactly its count.
 2. Each target gets its fair share of a source by area, to within one unit, and never a negative one. Where slivers were dropped, that share includes its part of what they were due.
@@ -17,7 +14,7 @@
 11. A source without slivers keeps exactly the dues that it had, so a minimum of 0 changes no answer.
 12. A target's overlap with a source isn't lost because other targets share a border there.
 13. A ring's direction and first corner change no area, beyond rounding.
-14. Drawing a zone far past the map never hides a tangle that's on the map.
+14. Drawing a zone far past the map never hides a tangle that's on the map. The map ends at 1e9, with the limits that README.md gives.
 
 ## Other rules
 - If two shares are equally due a spare unit, rounding in their areas may decide which gets it. The same input always gives the same answer.

@@ -129,6 +129,7 @@ Levels are checked after the counts, and fail with a `LevelError`. It's `:wrong_
   - A source may not: draw "the rest of the world" just past the map. If its coordinates are some 1e13 times a target's width, that target gets no data from it.
   - It's judged on a source's whole overlap with a target. A speck can be missed if the two also share a long border, or the target lies in a bay or a hole of the source. So can a speck of unmasked ground, if the mask follows the source's border. On a national grid, that's about 10 cm square for 10 km of straight border, 50 cm for 30 km of rough shore, and 5 m for 6,000 km of it.
   - Those two effects multiply, since a far-off edge widens the allowance along all of a source's shared border. With a mask drawn out to 1e12, a source 400 km square lost an enclave 150 m square. **So draw zones just past the map.**
+  - Beside a slender source, such as a road, a hairline overlap along one short edge is now and then missed. That has been seen at up to ten times the limit for touching, on edges up to 4 m long on a national grid, and never at a hundred times.
   - Other targets' borders don't add to it, however many of them run through the overlap.
 - **A tangle is judged by the coordinates where it is,** so one on the map is refused however far the rest of its zone reaches. The map is taken to end at 1e9.
   - Rings that themselves reach far may overlap there by up to about 1e-4 and still count as touching. Beside a slanted edge that's drawn out past 1e12, they may overlap by the rounding of its ends, which is 0.02 at 1e14, and is never taken for more than about 1.
