@@ -1,6 +1,7 @@
 import math { tau }
 import rezone { Point, Table, Zone }
-import ./shapes { box, box_corners, is_close, polygon }
+import ./both_spreads { expect_both_spreads }
+import ./shapes { box, box_corners, is_close, on_grid, polygon }
 
 test "masked ground is left out of a target's weight, and of the uncovered part" {
   mask = [box(1, -1, 3, 2)]
@@ -43,4 +44,28 @@ test "ground that's masked many times is only taken away once" {
 
   row = Table.measure([box(-2, -2, 2, 2)], [], wedges).rows[0]
   expect is_close(row.masked_area, 20.0 * (tau / 40.0).sin())
+}
+
+// The source is a square on a national grid, and the targets are that square and its ten rows. The
+// mask covers them all but for a gap along the left side.
+fn masked_but_for(gap: F64) -> Table {
+  square = Zone.polygon(on_grid(box_corners(0, 0, 100, 100)))
+  rows = List.filled_by(10, at => {
+    Zone.polygon(on_grid(box_corners(0, F64(10 * at), 100, F64(10 * at + 10))))
+  })
+
+  Table.measure([square], [square] + rows, [Zone.polygon(on_grid(box_corners(gap, -10, 110, 110)))])
+}
+
+test "a gap in the mask that's too thin to count gives nothing to any target along it" {
+  table = masked_but_for(0.0000003)
+  expect_both_spreads(table, 1000, List<Int?>.filled(11, 0), 1000)
+  expect table.average([7]) == List<F64?>.filled(11, none)
+  expect table.majority(["A"]).all(winner => winner is none)
+}
+
+test "a millimeter's gap in the mask holds everybody, and the targets along it divide them" {
+  table = masked_but_for(0.001)
+  expect_both_spreads(table, 1000, [some(500)] + List<Int?>.filled(10, 50), 0)
+  expect table.average([7]) == List<F64?>.filled(11, 7.0)
 }

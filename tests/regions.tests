@@ -33,6 +33,17 @@ test "a region has no data just when none of its targets has any" {
   expect table.spread_balanced_by([6, 5], [["P", "Q", "Q", "Q"]]).regions == [[masked, twins]]
 }
 
+test "with no sources, a region is listed with no data" {
+  spread = Table.measure([], unit_squares(2, 1)).spread_balanced_by([], [["P", "P"]])
+  expect spread.regions == [[Region { label: "P", total: none }]]
+}
+
+test "with no targets, each level is listed with no regions" {
+  levels: List<List<Text>> = [[], []]
+  spread = Table.measure([box(0, 0, 1, 1)], []).spread_balanced_by([7], levels)
+  expect spread.regions.map(level => level.size) == [0, 0] and spread.splits[0].remainder == 7
+}
+
 type Place = town(Int) | county(Text)
 
 test "a variant lets levels have different kinds of label" {

@@ -2,8 +2,10 @@
 
 import math { tau }
 import random
-import rezone { Point, Polygon, Table }
+import rezone { Point, Polygon, Table, Zone }
+import ./both_spreads { expect_both_spreads }
 import ./drawing { Outline, Shape, placed, random_placements, random_star, solid }
+import ./shapes { box, box_corners, is_close }
 import ./strips { expect_row_agrees, measure_by_strips }
 
 // Part of a circle around the middle of the map, or all of it.
@@ -54,4 +56,12 @@ test "a road overlaps the land on either side just if that reaches in past the l
       placed([arc.band(2, 2.02), arc.band(1, 2.0 + depth), arc.band(2.02 - depth, 3)], angle, 1000)
     expect Table.measure(zones[..1], zones[1..]).rows[0].overlaps.size == overlaps
   }
+}
+
+test "a ring road with one side masked gives nothing to the land inside it" {
+  road = Zone.polygon(box_corners(0, 0, 100, 100), [box_corners(1, 1, 99, 99)])
+  targets = [box(0, 0, 50, 100), box(50, 0, 100, 100), box(1, 1, 99, 99)]
+  table = Table.measure([road], targets, [box(0, 0, 1, 100)])
+  expect table.rows[0].area == 396.0 and is_close(table.rows[0].masked_area, 100)
+  expect_both_spreads(table, 592, [196, 396, none], 0)
 }

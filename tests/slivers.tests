@@ -1,18 +1,12 @@
 import random
 import rezone { MinimumError, Point, Region, Table, Zone }
+import ./both_spreads { expect_both_spreads }
 import ./drawing { moved, placed, random_star, random_tiling }
 import ./shapes { box, is_close, unit_squares }
 
 // Zones of height 1, side by side between these borders.
 fn strips(borders: [F64]) -> List<Zone> {
   List.filled_by(borders.size - 1, at => box(borders[at], 0, borders[at + 1], 1))
-}
-
-// For a table with one source.
-fn expect_both_spreads(table: Table, count: Int, totals: [Int?], remainder: Int) {
-  for spread in [table.spread([count]), table.spread_balanced([count])] {
-    expect spread.totals == totals and spread.splits[0].remainder == remainder
-  }
 }
 
 test "an overlap is a sliver just if it's less than the minimum, and the first table keeps it" {
@@ -30,6 +24,13 @@ test "a sliver's due goes to the other targets, and none of it to the remainder"
   expect row.overlaps.map(overlap => overlap.area.round_to(9)) == [48.0, 24.0]
   expect row.area == 100.0 and is_close(row.uncovered_area, 25)
   expect is_close(row.uncovered_fraction(), 0.25)
+}
+
+test "slivers may be dropped twice, at the smaller minimum first or the larger" {
+  (first, second) = each((5.0, 30.0), (30.0, 5.0))
+  table = Table.measure(strips([0, 100]), strips([0, 40, 60, 64]))
+  trimmed = table.without_slivers(first).without_slivers(second)
+  expect_both_spreads(trimmed, 1000, [640, none, none], 360)
 }
 
 test "a sliver of uncovered ground goes to the targets" {

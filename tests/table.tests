@@ -1,4 +1,5 @@
 import rezone { Point, Row, Table, Zone }
+import ./both_spreads { expect_both_spreads }
 import ./shapes { box, box_corners, is_close, points, polygon }
 
 // Each overlap as its target and its area, without the rounding.
@@ -27,6 +28,15 @@ test "a bay or a hole isn't part of a source or a target" {
   expect areas(table.rows[1]) == [(0, 7.0), (1, 8.0)]
   expect areas(table.rows[2]) == [(2, 1.0)]
   expect table.rows.all(row => row.uncovered_area == 0.0 and row.uncovered_weight == 0)
+}
+
+test "an outline may reach its hole along a doubled edge" {
+  outside = points([(0, 0), (10, 0), (10, 10), (0, 10), (0, 0)])
+  source = Zone.polygon(outside + points([(3, 3), (3, 7), (7, 7), (7, 3), (3, 3)]))
+  expect source.area() == 84.0
+
+  table = Table.measure([source], [box(3, 3, 7, 7), box(0, 0, 10, 5)])
+  expect_both_spreads(table, 84, [none, 42], 42)
 }
 
 test "zones that share a border or a corner don't overlap" {
@@ -79,6 +89,15 @@ test "targets that overlap each other divide the weight of their common ground" 
   row = Table.measure([box(0, 0, 4, 1)], [box(0, 0, 2, 1), box(1, 0, 4, 1)]).rows[0]
   expect areas(row) == [(0, 2.0), (1, 3.0)]
   expect is_close(F64(row.overlaps[0].weight) / F64(row.total_weight()), 1.5 / 4.0)
+}
+
+test "sources that overlap each other each keep their count, and each have a full say" {
+  table = Table.measure([box(0, 0, 4, 1), box(2, 0, 4, 1)], [box(0, 0, 4, 1)])
+  expect table.spread([40, 6]).totals == [46] and table.spread_balanced([40, 6]).totals == [46]
+  expect is_close(try table.average([10, 40])[0], 20)
+
+  winner = try table.majority(["A", "B"])[0]
+  expect winner.category == "A" and is_close(winner.share, 2.0 / 3.0)
 }
 
 test "there may be no zones, or zones with no area" {
