@@ -28,10 +28,9 @@ pub data Area { value: F64 = 0.0, margin: F64 = 0.0 }
 
 // The area of a convex piece that was cut by lines whose coordinates reach this magnitude.
 pub fn Area.of_piece(corners: [Point], magnitude: F64) -> Area {
-  bounds = Bounds.around(corners)
   Area {
     value: signed_area(corners),
-    margin: touching_width(magnitude) * (bounds.width() + bounds.height()),
+    margin: touching_width(magnitude) * Bounds.around(corners).span(),
   }
 }
 

@@ -58,7 +58,7 @@ pub fn Segment.magnitude_across(self) -> F64 {
   bounds = @bounds()
   from_x = max(-bounds.left, bounds.right) * bounds.height()
   from_y = max(-bounds.bottom, bounds.top) * bounds.width()
-  (from_x + from_y) / (bounds.width() + bounds.height())
+  (from_x + from_y) / @span()
 }
 
 // An upright box, which includes its edges.
@@ -98,6 +98,11 @@ pub fn Bounds.grown(self, by: F64) -> Bounds {
 
 pub fn Bounds.width(self) -> F64 { @right - @left }
 pub fn Bounds.height(self) -> F64 { @top - @bottom }
+
+// The span of its diagonal.
+pub fn Bounds.span(self) -> F64 {
+  Segment { start: Point { x: @left, y: @bottom }, end: Point { x: @right, y: @top } }.span()
+}
 
 pub fn Bounds.center(self) -> Point {
   Point { x: (@left + @right) / 2.0, y: (@bottom + @top) / 2.0 }

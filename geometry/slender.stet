@@ -28,7 +28,4 @@ pub fn triangles_of_piece(corners: [Point], magnitude: F64) -> List<Triangle> {
   triangles
 }
 
-fn span_of(triangle: Triangle) -> F64 {
-  bounds = Bounds.around(triangle.corners)
-  bounds.width() + bounds.height()
-}
+fn span_of(triangle: Triangle) -> F64 { Bounds.around(triangle.corners).span() }
