@@ -10,8 +10,8 @@ const few_borders = 6
 // It's about a hundredth of what counts as touching.
 pub fn slack_at(magnitude: F64) -> F64 { 4.0 * F64.epsilon() * magnitude }
 
-// A convex shape whose corners run counterclockwise, and the borders that pass through it.
-type Piece { corners: List<Point>, borders: List<Segment> }
+// A convex shape whose corners run counterclockwise, and the borders that have yet to cut it.
+type Uncut { corners: List<Point>, borders: List<Segment> }
 
 // Returns those of the borders that pass through a convex shape. One that only touches it doesn't.
 pub fn borders_through(corners: [Point], take borders: List<Segment>) -> List<Segment> {
@@ -35,23 +35,23 @@ pub fn passes_through(border: Segment, corners: [Point]) -> Bool {
 // too thin to stay convex, so each border near it could cut it again, and double the pieces.
 pub fn each_piece(corners: [Point], take borders: List<Segment>, slack: F64, visit: fn([Point])) {
   // Each cut leaves fewer borders on either side of it, so this ends.
-  var pending: List<Piece> = [Piece { corners, borders }]
-  while pending.pop() is some(piece) {
-    if piece.borders.is_empty() {
-      visit(piece.corners)
+  var pending: List<Uncut> = [Uncut { corners, borders }]
+  while pending.pop() is some(shape) {
+    if shape.borders.is_empty() {
+      visit(shape.corners)
       continue
     }
 
-    cut = choose_cut(piece.borders, slack)
-    (left, right) = split(piece.corners, cut)
-    if left.size >= 3 { pending.push(piece_left_of(cut, left, piece.borders, slack)) }
+    cut = choose_cut(shape.borders, slack)
+    (left, right) = split(shape.corners, cut)
+    if left.size >= 3 { pending.push(Uncut.left_of(cut, left, shape.borders, slack)) }
     if right.size >= 3 {
-      pending.push(piece_left_of(cut.reversed(), right, piece.borders, slack))
+      pending.push(Uncut.left_of(cut.reversed(), right, shape.borders, slack))
     }
   }
 }
 
-fn piece_left_of(cut: Segment, take corners: List<Point>, borders: [Segment], slack: F64) -> Piece {
+fn Uncut.left_of(cut: Segment, take corners: List<Point>, borders: [Segment], slack: F64) -> Uncut {
   bounds = Bounds.around(corners)
   inside = borders.filter(border => {
     reaches_left_of(cut, border, slack)
@@ -59,7 +59,7 @@ fn piece_left_of(cut: Segment, take corners: List<Point>, borders: [Segment], sl
       and divides(border, corners, slack)
   })
 
-  Piece { corners, borders: inside }
+  Uncut { corners, borders: inside }
 }
 
 fn reaches_left_of(line: Segment, border: Segment, slack: F64) -> Bool {
