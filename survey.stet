@@ -1,10 +1,11 @@
 // Measures what covers a source, by clipping its signed triangles along the borders of the targets
 // and the mask.
 
-import ./geometry/area { Area, Scale }
+import ./geometry/area { Area }
 import ./geometry/layer { Layer, Winding }
 import ./geometry/plane { Bounds }
 import ./geometry/ring { Ring, Triangle }
+import ./geometry/rounding { Rounding }
 import ./zone { Zone }
 
 // The layer has the targets first, and then the mask's zones.
@@ -60,19 +61,19 @@ pub fn Surveyor.new(targets: [Zone], mask: [Zone]) -> Surveyor {
 }
 
 pub fn Surveyor.survey(self, source: Zone) -> Survey {
-  scale = source.scale() else return Survey {}
+  rounding = source.rounding() else return Survey {}
   triangles = source.triangles()
-  var survey = @survey_in(@layer, triangles, scale)
+  var survey = @survey_in(@layer, triangles, rounding)
 
   // Every piece adds to a margin, so other zones' borders could hide a thin overlap by cutting it
   // up. Where they may have, it's measured again without them.
   for target, edit coverage in survey.by_target {
     if coverage.whole.is_in_doubt() {
-      coverage.whole = @cover_alone(target, triangles, scale, with_mask: false).whole
+      coverage.whole = @cover_alone(target, triangles, rounding, with_mask: false).whole
     }
 
     if coverage.unmasked.is_in_doubt() {
-      coverage.unmasked = @cover_alone(target, triangles, scale, with_mask: true).unmasked
+      coverage.unmasked = @cover_alone(target, triangles, rounding, with_mask: true).unmasked
     }
   }
 
@@ -84,19 +85,19 @@ fn Surveyor.cover_alone(
   self,
   target: Size,
   triangles: [Triangle],
-  scale: Scale,
+  rounding: Rounding,
   with_mask: Bool,
 ) -> Coverage {
   window = @targets[target].bounds() else panic("a target that covers something has a ring")
   layer = @layer.only(window, zone => zone == target or (with_mask and zone >= @targets.size))
   near = triangles.filter(triangle => Bounds.around(triangle.corners).meets(window))
-  @survey_in(layer, near, scale).by_target.get(target) else Coverage {}
+  @survey_in(layer, near, rounding).by_target.get(target) else Coverage {}
 }
 
-fn Surveyor.survey_in(self, layer: Layer, triangles: [Triangle], scale: Scale) -> Survey {
+fn Surveyor.survey_in(self, layer: Layer, triangles: [Triangle], rounding: Rounding) -> Survey {
   var survey = Survey {}
   for at, triangle in triangles {
-    layer.clip(triangle.corners, scale, piece => {
+    layer.clip(triangle.corners, rounding, piece => {
       targets = piece.windings[..piece.windings.count(winding => winding.zone < @targets.size)]
       is_masked = targets.size < piece.windings.size
       survey.add(piece.area.times(triangle.sign), at, targets, is_masked)

@@ -1,8 +1,8 @@
 // A district, a grid square or a masked place: one or more polygons that have been checked.
 
-import ./geometry/area { Scale }
 import ./geometry/plane { Bounds, Point }
 import ./geometry/ring { Ring, Triangle, area_of, bounds_of, triangles_of }
+import ./geometry/rounding { Rounding }
 import ./geometry/slender { is_slender, triangles_of_piece }
 import ./geometry/tangles { Frames }
 
@@ -65,8 +65,8 @@ pub fn Zone.of_parts(parts: [Polygon]) -> Zone fails ZoneError {
   // Looking for tangles cuts the zone into the pieces that a slender one needs.
   frames = Frames(rings)
   var inner_triangles: List<Triangle>? = if is_slender(rings) { List<Triangle>() } else { none }
-  check_turns(rings, 1, frames, (piece, magnitude) => {
-    if edit inner_triangles is some(kept) { kept.append(triangles_of_piece(piece, magnitude)) }
+  check_turns(rings, 1, frames, (piece, slack) => {
+    if edit inner_triangles is some(kept) { kept.append(triangles_of_piece(piece, slack)) }
   })
 
   check_parts(rings, part_ends, frames)
@@ -107,9 +107,7 @@ fn check_turns(rings: [Ring], turns: Int, frames: Frames, visit: fn([Point], F64
 internal fn Zone.bounds(self) -> Bounds? { bounds_of(@rings) }
 
 // It's none if the zone has no rings.
-internal fn Zone.scale(self) -> Scale? {
-  Scale { magnitude: (try @bounds()).magnitude(), area: @area() }
-}
+internal fn Zone.rounding(self) -> Rounding? { Rounding.of_source(try @bounds(), @area()) }
 
 // Signed triangles that add up to the zone.
 internal fn Zone.triangles(self) -> List<Triangle> { @inner_triangles else triangles_of(@rings) }

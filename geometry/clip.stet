@@ -6,10 +6,6 @@ import ./plane { Bounds, Point, Segment }
 // With no more borders than this, looking for an even cut costs more than it saves.
 const few_borders = 6
 
-// How far rounding can put a piece's corner from its line, among coordinates of this magnitude.
-// It's about a hundredth of what counts as touching.
-pub fn slack_at(magnitude: F64) -> F64 { 4.0 * F64.epsilon() * magnitude }
-
 // A convex shape whose corners run counterclockwise, and the borders that have yet to cut it.
 type Uncut { corners: List<Point>, borders: List<Segment> }
 

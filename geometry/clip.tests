@@ -1,6 +1,7 @@
 import math { tau }
 import random
 import ./plane { signed_area }
+import ./rounding { Rounding }
 
 type Step = Int where -2 <= it <= 10
 
@@ -13,7 +14,7 @@ fn pieces_of(borders: [Segment]) -> List<List<Point>> {
   each_piece(
     triangle,
     borders_through(triangle, borders),
-    slack_at(10),
+    Rounding.of_frame(10).slack(),
     piece => pieces.push(piece),
   )
   pieces

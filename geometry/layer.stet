@@ -1,10 +1,11 @@
 // A set of zones, indexed so that a shape can be clipped against all of them at once.
 
-import ./area { Area, Scale, is_on_line }
+import ./area { Area }
 import ./box_tree { BoxTree }
 import ./clip
 import ./plane { Bounds, Point, Segment, inner_point }
 import ./ring { Ring }
+import ./rounding { Rounding }
 
 pub type Layer { members: List<Member>, tree: BoxTree }
 
@@ -48,15 +49,20 @@ pub fn Layer.only(self, window: Bounds, is_kept: fn(Size) -> Bool) -> Layer {
 }
 
 // Clips a convex, counterclockwise shape along the zones' borders, and visits each piece.
-// `scale` is that of the zone that the shape belongs to.
-pub fn Layer.clip(self, shape: [Point], scale: Scale, visit: fn(Piece)) {
-  (borders, largest) = @borders_through(shape, scale.magnitude)
-  magnitude = scale.magnitude_beside(largest)
+// `rounding` is that of the source or the frame that the shape belongs to.
+pub fn Layer.clip(self, shape: [Point], rounding: Rounding, visit: fn(Piece)) {
+  var edges = @edges_around(shape, rounding)
+  if not edges.of_far_rings.is_empty() {
+    for edit edge in edges.all { edge = rounding.trim(edge) }
+  }
+
+  borders = clip.borders_through(shape, take edges.all)
+  allowance = rounding.allowance_in(shape, borders, edges.of_far_rings)
   var windings = List<Winding>()
-  clip.each_piece(shape, borders, clip.slack_at(scale.magnitude), corners => {
+  clip.each_piece(shape, borders, rounding.slack(), corners => {
     point = inner_point(corners)
     @find_windings(point, edit windings)
-    visit(Piece { corners, area: Area.of_piece(corners, magnitude), inner_point: point, windings })
+    visit(Piece { corners, area: Area.of_piece(corners, allowance), inner_point: point, windings })
   })
 }
 
@@ -67,42 +73,25 @@ pub fn Layer.edges_near(self, window: Bounds) -> List<Segment> {
   edges
 }
 
-// Returns the borders that pass through a shape, and the largest magnitude that its pieces'
-// rounding can come from.
-fn Layer.borders_through(self, shape: [Point], magnitude: F64) -> (List<Segment>, F64) {
+// The edges that may meet a shape, as they're drawn.
+data Edges { all: List<Segment> = [], of_far_rings: List<Segment> = [] }
+
+fn Layer.edges_around(self, shape: [Point], rounding: Rounding) -> Edges {
   window = Bounds.around(shape)
-  reach = 2.0 * magnitude
-  var near = List<Segment>(), largest = magnitude
+  var edges = Edges {}
 
   // A long, slanted shape meets few of the rings that its box does.
   @tree.each_where(
     bounds => bounds.meets(window) and not bounds.is_outside(shape),
     at => {
       ring = @members[at].ring
-      first = near.size
-      ring.add_edges_near(window, edit near)
-
-      // The margin already covers the rounding of a ring of about the same magnitude.
-      if ring.bounds.magnitude() <= reach { return }
-      for edit border in near[first..] {
-        // A border that only touches the shape cuts nothing, but its rounding can still put a
-        // sliver on its wrong side.
-        if shape.any(corner => is_on_line(border, corner)) {
-          largest = max(largest, border.magnitude_across())
-        }
-
-        // Cutting by ends that are far away would lose the digits of the shape's own corners.
-        as_drawn = border.bounds().magnitude()
-        if as_drawn <= reach { continue }
-        border = border.trimmed(reach)
-        if clip.passes_through(border, shape) { largest = max(largest, as_drawn) }
-      }
+      first = edges.all.size
+      ring.add_edges_near(window, edit edges.all)
+      if rounding.goes_far(ring.bounds) { edges.of_far_rings.extend(edges.all[first..]) }
     },
   )
 
-  borders = clip.borders_through(shape, near)
-  for border in borders { largest = max(largest, border.bounds().magnitude()) }
-  (borders, largest)
+  edges
 }
 
 fn Layer.find_windings(self, point: Point, edit windings: List<Winding>) {

@@ -27,15 +27,15 @@ fn Segment.side_of_origin(self) -> F64 {
   @start.x.mul_add(@end.y, -product) - @start.y.mul_add(@end.x, -product)
 }
 
-// Moves each far end in along the line, until its x is within `reach` of 0, or its y if the segment
+// Moves each far end in along the line, until its x is within `limit` of 0, or its y if the segment
 // is steep. Its ends have to differ.
-pub fn Segment.trimmed(self, reach: F64) -> Segment {
-  Segment { start: @pull_in(@start, reach), end: @pull_in(@end, reach) }
+pub fn Segment.trimmed(self, limit: F64) -> Segment {
+  Segment { start: @pull_in(@start, limit), end: @pull_in(@end, limit) }
 }
 
-fn Segment.pull_in(self, point: Point, reach: F64) -> Point {
+fn Segment.pull_in(self, point: Point, limit: F64) -> Point {
   (run, rise) = (@end.x - @start.x, @end.y - @start.y)
-  (x, y) = (point.x.clamp(-reach, reach), point.y.clamp(-reach, reach))
+  (x, y) = (point.x.clamp(-limit, limit), point.y.clamp(-limit, limit))
   if run.abs() >= rise.abs() {
     if x == point.x { point } else { Point { x, y: (rise * x - @side_of_origin()) / run } }
   } else {
@@ -52,14 +52,7 @@ pub fn Segment.is_slanted(self) -> Bool { @start.x != @end.x and @start.y != @en
 
 pub fn Segment.reversed(self) -> Segment { Segment { start: @end, end: @start } }
 
-// The size of the coordinates whose rounding moves the segment's line. That's just x for an upright
-// segment and y for a level one, however long they are. Its ends have to differ.
-pub fn Segment.magnitude_across(self) -> F64 {
-  bounds = @bounds()
-  from_x = max(-bounds.left, bounds.right) * bounds.height()
-  from_y = max(-bounds.bottom, bounds.top) * bounds.width()
-  (from_x + from_y) / @span()
-}
+pub fn Segment.magnitude(self) -> F64 { @bounds().magnitude() }
 
 // An upright box, which includes its edges.
 pub data Bounds { left: F64, bottom: F64, right: F64, top: F64 }

@@ -3,7 +3,6 @@
 // Its rings' triangles span its bends and holes, and all the ground there would be clipped only to
 // cancel out. So it's cut into convex pieces first, whose triangles stay inside it.
 
-import ./clip { slack_at }
 import ./plane { Bounds, Point, signed_area }
 import ./ring { Ring, Triangle, add_triangles, area_of, triangles_of }
 
@@ -19,12 +18,10 @@ pub fn is_slender(rings: [Ring]) -> Bool {
 
 // Cutting can leave two corners a rounding apart. The triangle on them has no area to speak of, but
 // would add its margin along a whole edge, so it's left out.
-pub fn triangles_of_piece(corners: [Point], magnitude: F64) -> List<Triangle> {
+pub fn triangles_of_piece(corners: [Point], slack: F64) -> List<Triangle> {
   var triangles = List<Triangle>()
   add_triangles(corners, edit triangles)
-  triangles.retain(
-    triangle => signed_area(triangle.corners) > slack_at(magnitude) * span_of(triangle)
-  )
+  triangles.retain(triangle => signed_area(triangle.corners) > slack * span_of(triangle))
   triangles
 }
 

@@ -4,20 +4,13 @@
 // of very different sizes. So the plane is divided into square frames around the origin, one inside
 // another, and each is clipped and judged at its own magnitude.
 
-import ./area { Area, Scale, touching_width }
+import ./area { Area }
 import ./layer { Layer }
 import ./plane { Bounds, Point, Segment }
 import ./ring { Ring, bounds_of, magnitude_within }
+import ./rounding { Rounding, float_step_at, map_limit }
 
-// A larger coordinate may be past the map. This has to be a fixed size: unit squares that overlap
-// by a rounding are the same figure as squares drawn out to 1e17 that overlap by 10.
-const map_limit = 1e9
-
-// A level or upright edge that reaches no further than a national grid does may have been worked
-// out from coordinates as large as its own. A longer one was drawn out, which doesn't move it.
-const grid_limit = 1e7
-
-// A ring starts a new frame if the next larger one reaches this many times as far.
+// A ring starts a new frame if the next larger one has this many times its magnitude.
 const frame_ratio = 8.0
 
 // Each frame's magnitude, from the innermost.
@@ -25,16 +18,18 @@ pub type Frames { magnitudes: List<F64> }
 
 pub fn Frames.new(rings: [Ring]) -> Frames {
   var magnitudes = List<F64>()
-  reaches = rings.map(ring => ring.bounds.magnitude()).sorted_by(reach => reach)
-  for at, reach in reaches {
-    if at + 1 == reaches.size or reaches[at + 1] > frame_ratio * reach { magnitudes.push(reach) }
+  of_rings = rings.map(ring => ring.bounds.magnitude()).sorted_by(magnitude => magnitude)
+  for at, magnitude in of_rings {
+    if at + 1 == of_rings.size or of_rings[at + 1] > frame_ratio * magnitude {
+      magnitudes.push(magnitude)
+    }
   }
 
-  // Rings that reach past the map can tangle on it too. But if a zone has no coordinate there, nor
-  // the digits to place an edge there, it's taken for a map in very small units.
-  if reaches.last() is some(reach) and reach > map_limit {
+  // Rings that go past the map can tangle on it too. But if a zone has no coordinate there, nor the
+  // digits to place an edge there, it's taken for a map in very small units.
+  if of_rings.last() is some(largest) and largest > map_limit {
     on_map = magnitude_within(rings, map_limit)
-    if on_map > 0.0 or F64.epsilon() * reach < map_limit {
+    if on_map > 0.0 or float_step_at(largest) < map_limit {
       magnitudes.extend([max(on_map, 1.0), map_limit])
     }
 
@@ -46,23 +41,23 @@ pub fn Frames.new(rings: [Ring]) -> Frames {
 
 // Returns a place that the rings go around, but not this many times. They have to be among those
 // that the frames were made for. `visit` gets each convex piece that they do go around that often,
-// and its frame's magnitude.
+// and its frame's slack.
 pub fn Frames.find_tangle(self, rings: [Ring], turns: Int, visit: fn([Point], F64)) -> Point? {
   bounds = try bounds_of(rings)
   layer = Layer([rings])
   var tangle: Point? = none
   @each_window(bounds, (window, magnitude) => {
+    rounding = Rounding.of_frame(magnitude)
     long_edges = if bounds.magnitude() > magnitude {
-      long_edges_near(window, magnitude, layer)
+      long_edges_near(window, rounding, layer)
     } else {
       []
     }
 
-    // With no area in the scale, no long edge widens the margins of the whole window.
-    layer.clip(window.corners(), Scale { magnitude, area: 0.0 }, piece => {
+    layer.clip(window.corners(), rounding, piece => {
       winding = piece.windings.first() else return
       if winding.turns == turns {
-        visit(piece.corners, magnitude)
+        visit(piece.corners, rounding.slack())
       } else if piece.area.is_real() and not long_edges.any(edge => edge.excuses(piece.corners)) {
         tangle = piece.inner_point
       }
@@ -95,31 +90,19 @@ fn Frames.each_window(self, bounds: Bounds, visit: fn(Bounds, F64)) {
   }
 }
 
-// An edge that reaches past a frame, and the magnitude at which it's rounded there.
-data LongEdge { line: Segment, magnitude: F64 }
+// An edge that goes past a frame, and so has a wider allowance beside it.
+data LongEdge { line: Segment, allowance: F64 }
 
-fn long_edges_near(window: Bounds, magnitude: F64, layer: Layer) -> List<LongEdge> {
-  // A frame of a size that no map has in ordinary units serves as its own unit.
-  unit = if 1.0 <= magnitude <= map_limit { 1.0 } else { magnitude }
-  layer.edges_near(window.grown(unit)).filter_map(line => {
-    reach = line.bounds().magnitude()
-    is_rounded = line.is_slanted() or reach <= grid_limit * unit
-    if reach <= magnitude or not is_rounded { return none }
-    LongEdge { line, magnitude: unit * magnitude_to_allow(reach / unit) }
+fn long_edges_near(window: Bounds, rounding: Rounding, layer: Layer) -> List<LongEdge> {
+  // No edge's allowance is wider than a unit.
+  layer.edges_near(window.grown(rounding.unit())).filter_map(line => {
+    LongEdge { line, allowance: try rounding.allowance_beside(line) }
   })
-}
-
-// The full allowance for an edge that's drawn far past the map would hide any tangle. So it only
-// gets the rounding that its ends really have. If that comes to a whole unit, nothing could have
-// been placed along it except as it's drawn.
-fn magnitude_to_allow(reach: F64) -> F64 {
-  rounding = F64.epsilon() * reach
-  max(min(reach, map_limit), if rounding < 1.0 { rounding / touching_width(1.0) } else { 0.0 })
 }
 
 // True if a convex piece is beside the edge, and the edge's rounding could account for it.
 fn LongEdge.excuses(self, corners: [Point]) -> Bool {
-  near = touching_width(@magnitude) * @line.span()
+  near = @allowance * @line.span()
   corners.any(corner => @line.local_side(corner).abs() <= near)
-    and not Area.of_piece(corners, @magnitude).is_real()
+    and not Area.of_piece(corners, @allowance).is_real()
 }
