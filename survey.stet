@@ -3,9 +3,9 @@
 
 import ./geometry/area { Area }
 import ./geometry/layer { Layer, Winding }
-import ./geometry/plane { Bounds }
-import ./geometry/ring { Ring, Triangle }
+import ./geometry/ring { Ring }
 import ./geometry/rounding { Rounding }
+import ./geometry/triangles { Triangle }
 import ./zone { Zone }
 
 // The layer has the targets first, and then the mask's zones.
@@ -62,7 +62,7 @@ pub fn Surveyor.new(targets: [Zone], mask: [Zone]) -> Surveyor {
 
 pub fn Surveyor.survey(self, source: Zone) -> Survey {
   rounding = source.rounding() else return Survey {}
-  triangles = source.triangles()
+  triangles = source.triangles
   var survey = @survey_in(@layer, triangles, rounding)
 
   // Every piece adds to a margin, so other zones' borders could hide a thin overlap by cutting it
@@ -90,7 +90,7 @@ fn Surveyor.cover_alone(
 ) -> Coverage {
   window = @targets[target].bounds() else panic("a target that covers something has a ring")
   layer = @layer.only(window, zone => zone == target or (with_mask and zone >= @targets.size))
-  near = triangles.filter(triangle => Bounds.around(triangle.corners).meets(window))
+  near = triangles.filter(triangle => triangle.bounds().meets(window))
   @survey_in(layer, near, rounding).by_target.get(target) else Coverage {}
 }
 

@@ -1,10 +1,10 @@
 // A district, a grid square or a masked place: one or more polygons that have been checked.
 
 import ./geometry/plane { Bounds, Point }
-import ./geometry/ring { Ring, Triangle, area_of, bounds_of, triangles_of }
+import ./geometry/ring { Ring, area_of, bounds_of }
 import ./geometry/rounding { Rounding }
-import ./geometry/slender { is_slender, triangles_of_piece }
 import ./geometry/tangles { Frames }
+import ./geometry/triangles { Triangle, is_slender, triangles_of_piece, triangles_of_rings }
 
 // Areas are sums of products of coordinates, and this keeps them far from overflowing an F64.
 const max_coordinate = 1e100
@@ -14,8 +14,8 @@ pub data Polygon { outline: List<Point>, holes: List<List<Point>> = [] }
 
 pub type Zone {
   internal rings: List<Ring>,
-  // Only a slender zone has these, and is measured by them in place of its rings' triangles.
-  inner_triangles: List<Triangle>?,
+  // These add up to the zone, and it's measured by them when it's a source.
+  internal triangles: List<Triangle>,
 }
 
 pub type ZoneError =
@@ -64,13 +64,15 @@ pub fn Zone.of_parts(parts: [Polygon]) -> Zone fails ZoneError {
 
   // Looking for tangles cuts the zone into the pieces that a slender one needs.
   frames = Frames(rings)
-  var inner_triangles: List<Triangle>? = if is_slender(rings) { List<Triangle>() } else { none }
+  var triangles = triangles_of_rings(rings)
+  needs_pieces = is_slender(rings, triangles)
+  if needs_pieces { triangles.clear() }
   check_turns(rings, 1, frames, (piece, slack) => {
-    if edit inner_triangles is some(kept) { kept.append(triangles_of_piece(piece, slack)) }
+    if needs_pieces { triangles.append(triangles_of_piece(piece, slack)) }
   })
 
   check_parts(rings, part_ends, frames)
-  Zone { rings, inner_triangles }
+  Zone { rings, triangles }
 }
 
 fn check_coordinates(points: [Point]) fails ZoneError {
@@ -108,8 +110,5 @@ internal fn Zone.bounds(self) -> Bounds? { bounds_of(@rings) }
 
 // It's none if the zone has no rings.
 internal fn Zone.rounding(self) -> Rounding? { Rounding.of_source(try @bounds(), @area()) }
-
-// Signed triangles that add up to the zone.
-internal fn Zone.triangles(self) -> List<Triangle> { @inner_triangles else triangles_of(@rings) }
 
 pub fn Zone.area(self) -> F64 { area_of(@rings) }

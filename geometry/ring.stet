@@ -1,16 +1,12 @@
-// One closed outline, as a sum of signed triangles.
-//
-// A chain of edges is halved at its middle corner, which makes a triangle with the chain's two
-// ends, and then so is each half. Counting the clockwise triangles as negative, they add up to the
-// inside of the ring, whatever its shape. Unlike those of a fan, nearly all of them are small, so
-// few borders cross each one. The same halving serves as a search tree for the ring's edges.
+// One closed outline. Its chain of edges is halved at the middle corner, and then so is each half,
+// which makes a search tree for the edges.
 
 import math { ExactSum }
-import ./plane { Bounds, Point, Segment, signed_area }
+import ./plane { Bounds, Point, Segment }
 
 pub type Ring {
   // These end with the first corner again, and have the zone on their left.
-  corners: List<Point>,
+  pub readonly corners: List<Point>,
   // The box around each chain of two or more edges, at the position of its middle corner.
   chain_bounds: List<Bounds>,
   pub readonly bounds: Bounds,
@@ -19,9 +15,6 @@ pub type Ring {
 }
 
 pub type Role = outline | hole
-
-// The corners run counterclockwise. The sign is 1 if it adds to the zone, and -1 if it takes away.
-pub data Triangle { corners: [Point; 3], sign: F64 }
 
 // The corners may run either way. Returns none if there are too few to enclose anything.
 pub fn Ring.of(points: [Point], role: Role) -> Ring? {
@@ -90,27 +83,6 @@ pub fn magnitude_within(rings: [Ring], limit: F64) -> F64 {
   }
 
   largest
-}
-
-pub fn triangles_of(rings: [Ring]) -> List<Triangle> {
-  var triangles = List<Triangle>()
-  for ring in rings { add_triangles(ring.corners, edit triangles) }
-  triangles
-}
-
-// Adds triangles that add up to what's between a chain and the line that joins its ends.
-// allow(deep-input): each call has half as much as its caller.
-pub fn add_triangles(chain: [Point], edit triangles: List<Triangle>) {
-  claim terminates
-
-  if chain.size <= 2 { return }
-  middle = (chain.size - 1) / 2
-  (a, b, c) = (chain[0], chain[middle], chain[chain.size - 1])
-  area = signed_area([a, b, c])
-  if area > 0.0 { triangles.push(Triangle { corners: [a, b, c], sign: 1.0 }) }
-  if area < 0.0 { triangles.push(Triangle { corners: [a, c, b], sign: -1.0 }) }
-  add_triangles(chain[..middle + 1], edit triangles)
-  add_triangles(chain[middle..], edit triangles)
 }
 
 // Adds each edge whose box meets the window.

@@ -8,12 +8,6 @@ fn points(pairs: [(Step, Step)]) -> List<Point> {
 
 const horseshoe = points([(0, 0), (3, 0), (3, 3), (2, 3), (2, 1), (1, 1), (1, 3), (0, 3)])
 
-fn Triangle.holds(self, point: Point) -> Bool {
-  [0, 1, 2].all(
-    at => Segment { start: @corners[at], end: @corners[(at + 1) % 3] }.side(point) > 0.0
-  )
-}
-
 test "an outline adds area and a hole takes it away, whichever way they run" {
   corners = each(horseshoe, horseshoe.reversed(), horseshoe + [horseshoe[0]])
   expect Ring.of(corners, :outline)?.area == 7.0
@@ -29,19 +23,6 @@ test "a ring winds around its arms, and not around the gap between them" {
   ring = try Ring.of(horseshoe, :outline)
   expect ring.winding(Point { x: each(0.5, 2.5), y: each(1.0, 2.0) }) == 1
   expect ring.winding(Point { x: each(-1.0, 1.5, 4.0), y: each(2.0, 3.0) }) == 0
-}
-
-test "the triangles add up to the ring, however it's tangled" (pairs: List<(Step, Step)>) {
-  ring = Ring.of(points(pairs), :outline) else return
-  triangles = triangles_of([ring])
-  expect triangles.sum(triangle => triangle.sign * signed_area(triangle.corners)) == ring.area
-
-  for cell in 0..64 {
-    // No line through two corners comes near this point.
-    point = Point { x: F64(cell % 8) + 0.37, y: F64(cell / 8) + 0.6113 }
-    covering = triangles.filter(triangle => triangle.holds(point))
-    expect covering.sum(triangle => triangle.sign) == F64(ring.winding(point))
-  }
 }
 
 // Moves each coordinate by a rounding or two.
