@@ -1,10 +1,11 @@
 // A district, a grid square or a masked place: one or more polygons that have been checked.
 
+import ./geometry/frames { Frames, Window }
 import ./geometry/plane { Bounds, Point }
 import ./geometry/ring { Ring, area_of, bounds_of }
 import ./geometry/rounding { Rounding }
-import ./geometry/tangles { Frames }
-import ./geometry/triangles { Triangle, is_slender, triangles_of_piece, triangles_of_rings }
+import ./geometry/tangles { find_tangle }
+import ./geometry/triangles { Triangle, triangles_of }
 
 // Areas are sums of products of coordinates, and this keeps them far from overflowing an F64.
 const max_coordinate = 1e100
@@ -62,16 +63,11 @@ pub fn Zone.of_parts(parts: [Polygon]) -> Zone fails ZoneError {
     part_ends.push(rings.size)
   }
 
-  // Looking for tangles cuts the zone into the pieces that a slender one needs.
   frames = Frames(rings)
-  var triangles = triangles_of_rings(rings)
-  needs_pieces = is_slender(rings, triangles)
-  if needs_pieces { triangles.clear() }
-  check_turns(rings, 1, frames, (piece, slack) => {
-    if needs_pieces { triangles.append(triangles_of_piece(piece, slack)) }
-  })
-
+  windows = frames.cut(rings)
+  check_turns(windows, 1)
   check_parts(rings, part_ends, frames)
+  triangles = triangles_of(rings, windows)
   Zone { rings, triangles }
 }
 
@@ -90,20 +86,17 @@ fn check_parts(all: [Ring], part_ends: [Size], frames: Frames) fails ZoneError {
   for end in part_ends {
     rings = all[start..end]
     start = end
-    if rings.size < all.size {
-      check_turns(rings, 1, frames, (_, _) => {})
-    }
-
+    if rings.size < all.size { check_turns(frames.cut(rings), 1) }
     if rings.size == 1 { continue }
     for at, ring in rings {
-      check_turns(rings[at..at + 1], if ring.area < 0.0 { -1 } else { 1 }, frames, (_, _) => {})
+      check_turns(frames.cut(rings[at..at + 1]), if ring.area < 0.0 { -1 } else { 1 })
     }
   }
 }
 
-// Together, the rings have to go around each place this many times, or not at all.
-fn check_turns(rings: [Ring], turns: Int, frames: Frames, visit: fn([Point], F64)) fails ZoneError {
-  if frames.find_tangle(rings, turns, visit) is some(point) { fail :tangled(point) }
+// Together, the rings that were cut have to go around each place this many times, or not at all.
+fn check_turns(windows: [Window], turns: Int) fails ZoneError {
+  if find_tangle(windows, turns) is some(point) { fail :tangled(point) }
 }
 
 internal fn Zone.bounds(self) -> Bounds? { bounds_of(@rings) }

@@ -47,6 +47,9 @@ pub fn Rounding.of_frame(magnitude: F64) -> Rounding {
   Rounding { magnitude, max_allowance: allowance_at(magnitude) }
 }
 
+// The allowance before any border widens it.
+pub fn Rounding.allowance(self) -> F64 { allowance_at(@magnitude) }
+
 pub fn Rounding.slack(self) -> F64 { 4.0 * float_step_at(@magnitude) }
 
 // Up to this magnitude, a ring's rounding is already covered by the allowance.
@@ -67,7 +70,7 @@ pub fn Rounding.allowance_in(
   borders: [Segment],
   far_edges: [Segment],
 ) -> F64 {
-  var widest = allowance_at(@magnitude)
+  var widest = @allowance()
   for border in borders { widest = max(widest, allowance_at(border.magnitude())) }
   for edge in far_edges {
     is_border = not borders.is_empty() and passes_through(@trim(edge), shape)

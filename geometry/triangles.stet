@@ -6,9 +6,10 @@
 // so few borders cross each one.
 //
 // In a slender zone, such as a road, they span its bends and holes, and all the ground there would
-// be clipped only to cancel out. So it's measured by the triangles of its convex pieces, which stay
-// inside it.
+// be clipped only to cancel out. So it's measured by the triangles of its convex patches, which
+// stay inside it.
 
+import ./frames { Window }
 import ./plane { Bounds, Point, signed_area }
 import ./ring { Ring, area_of }
 
@@ -21,11 +22,40 @@ pub data Triangle { corners: [Point; 3], sign: F64 }
 
 pub fn Triangle.bounds(self) -> Bounds { Bounds.around(@corners) }
 
-pub fn triangles_of_rings(rings: [Ring]) -> List<Triangle> {
+// The windows hold the patches that the rings were cut into.
+pub fn triangles_of(rings: [Ring], windows: [Window]) -> List<Triangle> {
+  of_rings = triangles_of_rings(rings)
+  if is_slender(rings, of_rings) { triangles_of_patches(windows) } else { of_rings }
+}
+
+fn is_slender(rings: [Ring], of_rings: [Triangle]) -> Bool {
+  of_rings.any(triangle => triangle.sign < 0.0)
+    and of_rings.sum(triangle => triangle.bounds().span().powi(2)) > max_sprawl * area_of(rings)
+}
+
+fn triangles_of_rings(rings: [Ring]) -> List<Triangle> {
   // A zone keeps these, so the list is given no spare room.
   var triangles = List<Triangle>()
   triangles.reserve_exact(rings.sum(ring => ring.corners.size - 3))
   for ring in rings { add_triangles(ring.corners, edit triangles) }
+  triangles
+}
+
+fn triangles_of_patches(windows: [Window]) -> List<Triangle> {
+  var triangles = List<Triangle>()
+  for window in windows {
+    var inside = List<Triangle>()
+    for patch in window.patches {
+      if patch.turns == 1 { add_triangles(patch.corners, edit inside) }
+    }
+
+    // Cutting can leave two corners a rounding apart. The triangle on them has no area to speak of,
+    // but would add its margin along a whole edge, so it's left out.
+    slack = window.rounding.slack()
+    inside.retain(triangle => signed_area(triangle.corners) > slack * triangle.bounds().span())
+    triangles.append(inside)
+  }
+
   triangles
 }
 
@@ -42,18 +72,4 @@ fn add_triangles(chain: [Point], edit triangles: List<Triangle>) {
   if area < 0.0 { triangles.push(Triangle { corners: [a, c, b], sign: -1.0 }) }
   add_triangles(chain[..middle + 1], edit triangles)
   add_triangles(chain[middle..], edit triangles)
-}
-
-pub fn is_slender(rings: [Ring], of_rings: [Triangle]) -> Bool {
-  of_rings.any(triangle => triangle.sign < 0.0)
-    and of_rings.sum(triangle => triangle.bounds().span().powi(2)) > max_sprawl * area_of(rings)
-}
-
-// Cutting can leave two corners a rounding apart. The triangle on them has no area to speak of, but
-// would add its margin along a whole edge, so it's left out.
-pub fn triangles_of_piece(corners: [Point], slack: F64) -> List<Triangle> {
-  var triangles = List<Triangle>()
-  add_triangles(corners, edit triangles)
-  triangles.retain(triangle => signed_area(triangle.corners) > slack * triangle.bounds().span())
-  triangles
 }
