@@ -52,6 +52,7 @@ pub fn Zone.rectangle(corner: Point, opposite: Point) -> Zone fails ZoneError {
 // A zone in several parts, such as a coast and its islands. They may touch, but not overlap.
 pub fn Zone.of_parts(parts: [Polygon]) -> Zone fails ZoneError {
   var rings = List<Ring>(), part_ends = List<Size>()
+  rings.reserve_exact(parts.sum(polygon => 1 + polygon.holes.size))
   for polygon in parts {
     check_coordinates(polygon.outline)
     if Ring.of(polygon.outline, :outline) is some(ring) { rings.push(ring) }

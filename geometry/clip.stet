@@ -115,6 +115,8 @@ fn work_after(cut: Segment, borders: [Segment], slack: F64) -> F64 {
 // Returns the parts of a convex shape that are to the left and to the right of a line.
 fn split(corners: [Point], line: Segment) -> (List<Point>, List<Point>) {
   var left = List<Point>(), right = List<Point>()
+  left.reserve(corners.size + 1)
+  right.reserve(corners.size + 1)
   var previous = corners[corners.size - 1]
   for corner in corners {
     (before, side) = (line.side(previous), line.side(corner))

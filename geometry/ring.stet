@@ -18,7 +18,9 @@ pub type Role = outline | hole
 
 // The corners may run either way. Returns none if there are too few to enclose anything.
 pub fn Ring.of(points: [Point], role: Role) -> Ring? {
-  var corners = copy points
+  var corners = List<Point>()
+  corners.reserve_exact(points.size + 1)
+  corners.extend(points)
   corners.push(try points.first())
   corners.dedup()
   if corners.size < 4 { return none }
