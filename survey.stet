@@ -100,7 +100,8 @@ fn Surveyor.survey_in(self, layer: Layer, triangles: [Triangle], rounding: Round
     layer.clip(triangle.corners, rounding, piece => {
       targets = piece.windings[..piece.windings.count(winding => winding.zone < @targets.size)]
       is_masked = targets.size < piece.windings.size
-      survey.add(piece.area.times(triangle.sign), at, targets, is_masked)
+      area = if triangle.is_negative { piece.area.negated() } else { piece.area }
+      survey.add(area, at, targets, is_masked)
     })
   }
 

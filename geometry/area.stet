@@ -27,9 +27,7 @@ pub fn Area.real_value(self) -> F64 {
   if @is_real() { @value } else { 0.0 }
 }
 
-pub fn Area.times(self, factor: F64) -> Area {
-  Area { value: @value * factor, margin: @margin * factor.abs() }
-}
+pub fn Area.negated(self) -> Area { Area { value: -@value, margin: @margin } }
 
 // True if rounding could account for the difference.
 pub fn Area.is_same(self, other: Area) -> Bool {

@@ -17,8 +17,8 @@ import ./ring { Ring, area_of }
 // a bent band's triangles cover between two and three times the ground that it does.
 const max_sprawl = 64.0
 
-// The corners run counterclockwise. The sign is 1 if it adds to the zone, and -1 if it takes away.
-pub data Triangle { corners: [Point; 3], sign: F64 }
+// The corners run counterclockwise. A negative one takes away from the zone.
+pub data Triangle { corners: [Point; 3], is_negative: Bool }
 
 pub fn Triangle.bounds(self) -> Bounds { Bounds.around(@corners) }
 
@@ -29,7 +29,7 @@ pub fn triangles_of(rings: [Ring], windows: [Window]) -> List<Triangle> {
 }
 
 fn is_slender(rings: [Ring], of_rings: [Triangle]) -> Bool {
-  of_rings.any(triangle => triangle.sign < 0.0)
+  of_rings.any(triangle => triangle.is_negative)
     and of_rings.sum(triangle => triangle.bounds().span().powi(2)) > max_sprawl * area_of(rings)
 }
 
@@ -68,8 +68,14 @@ fn add_triangles(chain: [Point], edit triangles: List<Triangle>) {
   middle = (chain.size - 1) / 2
   (a, b, c) = (chain[0], chain[middle], chain[chain.size - 1])
   area = signed_area([a, b, c])
-  if area > 0.0 { triangles.push(Triangle { corners: [a, b, c], sign: 1.0 }) }
-  if area < 0.0 { triangles.push(Triangle { corners: [a, c, b], sign: -1.0 }) }
+  if area > 0.0 {
+    triangles.push(Triangle { corners: [a, b, c], is_negative: false })
+  }
+
+  if area < 0.0 {
+    triangles.push(Triangle { corners: [a, c, b], is_negative: true })
+  }
+
   add_triangles(chain[..middle + 1], edit triangles)
   add_triangles(chain[middle..], edit triangles)
 }
