@@ -58,28 +58,30 @@ pub fn Table.measure(sources: [Zone], targets: [Zone], mask: [Zone] = []) -> Tab
 }
 
 fn Row.of_survey(survey: Survey, area: F64) -> Row {
-  var found = survey.by_target.entry_list().filter(entry => entry.value.whole.area.is_real())
-  found.sort_by_int(entry => entry.key)
-
   uncovered_area = survey.uncovered.real_value()
-  whole = uncovered_area + found.sum(entry => entry.value.due_area())
-  overlaps = found.map(entry => Overlap {
-    target: entry.key,
-    area: entry.value.whole.area.value,
-    unmasked_area: entry.value.unmasked.area.real_value(),
-    weight: weight_of(entry.value.due_area(), whole),
-    margin: entry.value.unmasked.area.margin,
+  unmasked_total = uncovered_area + survey.covers.sum(cover => cover.due_area())
+  overlaps = survey.covers.map(cover => Overlap {
+    target: cover.target,
+    area: cover.area,
+    unmasked_area: cover.unmasked.real_value(),
+    weight: weight_of(cover.due_area(), unmasked_total),
+    margin: cover.unmasked.margin,
   })
 
   // A source with no unmasked ground has nowhere to put its count, so that's all left over.
   has_takers = overlaps.any(overlap => overlap.weight > 0)
-  uncovered_weight = if has_takers { weight_of(uncovered_area, whole) } else { full_weight }
+  uncovered_weight = if has_takers {
+    weight_of(uncovered_area, unmasked_total)
+  } else {
+    full_weight
+  }
+
   Row { area, masked_area: survey.masked.real_value(), overlaps, uncovered_area, uncovered_weight }
 }
 
-fn weight_of(area: F64, whole: F64) -> Size {
+fn weight_of(area: F64, total: F64) -> Size {
   if area == 0.0 { return 0 }
-  scaled = (area / whole * F64(full_weight)).round()
+  scaled = (area / total * F64(full_weight)).round()
   scaled.to_int(0, full_weight) else panic("a part is no larger than the sum of the parts")
 }
 

@@ -1,57 +1,39 @@
 // Measures what covers a source, by clipping its signed triangles along the borders of the targets
-// and the mask.
+// and the mask. All the targets are measured together, and then any that's in doubt alone.
 
 import ./geometry/area { Area }
-import ./geometry/layer { Layer, Winding }
+import ./geometry/layer { Layer }
 import ./geometry/ring { Ring }
 import ./geometry/rounding { Rounding }
 import ./geometry/triangles { Triangle }
+import ./tally { Tally, TargetSums }
 import ./zone { Zone }
 
-// The layer has the targets first, and then the mask's zones.
-pub type Surveyor { layer: Layer, targets: [Zone] }
-
 pub data Survey {
-  by_target: Map<Size, Coverage> = Map(),
+  // Only the targets that overlap the source by more than rounding, in their order.
+  covers: List<Cover> = [],
   masked: Area = Area {},
   // Outside both the mask and the targets.
   uncovered: Area = Area {},
 }
 
 // What one target covers of the source.
-pub data Coverage {
-  whole: Tally = Tally {},
-  unmasked: Tally = Tally {},
-  // The unmasked area, with ground that several targets cover divided equally among them.
-  share: F64 = 0.0,
+pub data Cover {
+  target: Size,
+  area: F64,
+  unmasked: Area,
+  // Its part of the unmasked area, which is less than all of it where other targets cover it too.
+  share: F64,
 }
 
 // The area by which the target shares in the source's count. If thousands of targets divide a
 // speck, rounding can leave one of them less than nothing.
-pub fn Coverage.due_area(self) -> F64 {
-  if @unmasked.area.real_value() == 0.0 { 0.0 } else { max(@share, 0.0) }
+pub fn Cover.due_area(self) -> F64 {
+  if @unmasked.real_value() == 0.0 { 0.0 } else { max(@share, 0.0) }
 }
 
-// An area that's added up from the pieces of one triangle after another.
-pub data Tally {
-  area: Area = Area {},
-  // The sum of each triangle's widest margin. No way of cutting them would give less than this.
-  least_margin: F64 = 0.0,
-  last_triangle: Size = 0,
-  widest_in_last: F64 = 0.0,
-}
-
-fn Tally.add(edit self, piece: Area, triangle: Size) {
-  @area.add(piece)
-  if triangle != @last_triangle { (@last_triangle, @widest_in_last) = (triangle, 0.0) }
-  if piece.margin > @widest_in_last {
-    @least_margin += piece.margin - @widest_in_last
-    @widest_in_last = piece.margin
-  }
-}
-
-// True if it's taken for rounding, but might not be if it were in fewer pieces.
-fn Tally.is_in_doubt(self) -> Bool { @least_margin < @area.value and not @area.is_real() }
+// The layer has the targets first, and then the mask's zones.
+pub type Surveyor { layer: Layer, targets: [Zone] }
 
 pub fn Surveyor.new(targets: [Zone], mask: [Zone]) -> Surveyor {
   var zones = List<[Ring]>()
@@ -60,61 +42,55 @@ pub fn Surveyor.new(targets: [Zone], mask: [Zone]) -> Surveyor {
   Surveyor { layer: Layer(zones), targets }
 }
 
+fn Surveyor.is_mask(self, zone: Size) -> Bool { zone >= @targets.size }
+
 pub fn Surveyor.survey(self, source: Zone) -> Survey {
   rounding = source.rounding() else return Survey {}
-  triangles = source.triangles
-  var survey = @survey_in(@layer, triangles, rounding)
-
-  // Every piece adds to a margin, so other zones' borders could hide a thin overlap by cutting it
-  // up. Where they may have, it's measured again without them.
-  for target, edit coverage in survey.by_target {
-    if coverage.whole.is_in_doubt() {
-      coverage.whole = @cover_alone(target, triangles, rounding, with_mask: false).whole
+  together = @tally(@layer, source.triangles, rounding)
+  var covers = together.by_target.filter_map((target, sums) => {
+    var all = sums.all, unmasked = sums.unmasked
+    if all.is_in_doubt() {
+      all = @measure_alone(target, source, rounding, with_mask: false).all
     }
 
-    if coverage.unmasked.is_in_doubt() {
-      coverage.unmasked = @cover_alone(target, triangles, rounding, with_mask: true).unmasked
-    }
-  }
+    if not all.area.is_real() { return none }
 
-  survey
+    if unmasked.is_in_doubt() {
+      unmasked = @measure_alone(target, source, rounding, with_mask: true).unmasked
+    }
+
+    Cover { target, area: all.area.value, unmasked: unmasked.area, share: sums.share }
+  })
+
+  covers.sort_by_int(cover => cover.target)
+  Survey { covers, masked: together.masked, uncovered: together.uncovered }
 }
 
-// What a target would cover of the triangles if there were no others.
-fn Surveyor.cover_alone(
+// What a target would cover of the source if there were no others.
+fn Surveyor.measure_alone(
   self,
   target: Size,
-  triangles: [Triangle],
+  source: Zone,
   rounding: Rounding,
   with_mask: Bool,
-) -> Coverage {
+) -> TargetSums {
   window = @targets[target].bounds() else panic("a target that covers something has a ring")
-  layer = @layer.only(window, zone => zone == target or (with_mask and zone >= @targets.size))
-  near = triangles.filter(triangle => triangle.bounds().meets(window))
-  @survey_in(layer, near, rounding).by_target.get(target) else Coverage {}
+  layer = @layer.only(window, zone => zone == target or (with_mask and @is_mask(zone)))
+  near = source.triangles.filter(triangle => triangle.bounds().meets(window))
+  @tally(layer, near, rounding).by_target.get(target) else TargetSums {}
 }
 
-fn Surveyor.survey_in(self, layer: Layer, triangles: [Triangle], rounding: Rounding) -> Survey {
-  var survey = Survey {}
-  for at, triangle in triangles {
+fn Surveyor.tally(self, layer: Layer, triangles: [Triangle], rounding: Rounding) -> Tally {
+  var sums = Tally()
+  for triangle in triangles {
     layer.clip(triangle.corners, rounding, piece => {
-      targets = piece.windings[..piece.windings.count(winding => winding.zone < @targets.size)]
-      is_masked = targets.size < piece.windings.size
       area = if triangle.is_negative { piece.area.negated() } else { piece.area }
-      survey.add(area, at, targets, is_masked)
+      targets = piece.windings[..piece.windings.count(winding => not @is_mask(winding.zone))]
+      sums.add(area, targets, is_masked: targets.size < piece.windings.size)
     })
+
+    sums.end_triangle()
   }
 
-  survey
-}
-
-fn Survey.add(edit self, area: Area, triangle: Size, targets: [Winding], is_masked: Bool) {
-  if is_masked { @masked.add(area) } else if targets.is_empty() { @uncovered.add(area) }
-  for target in targets {
-    edit coverage = @by_target.get_or_insert(target.zone, Coverage {})
-    coverage.whole.add(area, triangle)
-    if is_masked { continue }
-    coverage.unmasked.add(area, triangle)
-    coverage.share += area.value * (1.0 / F64(targets.size))
-  }
+  sums
 }
