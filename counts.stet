@@ -2,8 +2,6 @@
 
 part of overlaps
 
-type Whole = Decimal(0)
-
 pub data Spread {
   // One for each target. It's none if the target overlaps no source.
   totals: List<Int?>,
@@ -25,36 +23,10 @@ pub data Share { target: Size, count: Int }
 // units that are left go to the shares that lost the most. The remainder counts as a share.
 pub fn Table.spread(self, counts: [Int]) -> Spread fails FigureError {
   claim never panics
-  claim succeeds
-    == (counts.size == @rows.size
-      and counts.all(count => count >= 0)
-      and counts.sum() <= Int.max_value())
-
-  // Each source's count is all accounted for, and is divided as its row's weights say.
-  claim if succeeds {
-    result.splits.size == counts.size and every source in 0..counts.size {
-      result.splits[source].accounts_for(counts[source])
-        and result.splits[source].is_fair(@rows[source], counts[source])
-    }
-  }
-
-  // A target has data just if it overlaps a source, and its total is the sum of its shares.
-  claim if succeeds {
-    result.totals.size == @target_count and every target in 0..@target_count {
-      (result.totals[target] is not none)
-          == @rows.any(row => row.overlaps.any(overlap => overlap.target == target))
-        and (result.totals[target] else 0) == result.splits.sum(split => split.given_to(target))
-    }
-  }
-
-  // No share is negative, and nobody is put where the mask covers the whole overlap.
-  claim if succeeds {
-    every source, split in result.splits {
-      split.remainder >= 0 and every at, share in split.shares {
-        share.count >= 0 and (@rows[source].overlaps[at].unmasked_area != 0.0 or share.count == 0)
-      }
-    }
-  }
+  claim succeeds == @can_spread(counts)
+  claim if succeeds { @divides_fairly(counts, result.splits) }
+  claim if succeeds { @gives_only_to_ground(result.splits) }
+  claim if succeeds { @adds_up(counts, result.splits, result.totals) }
 
   // A source that's wholly covered has no remainder, unless no target can take any of its count.
   claim if succeeds {
@@ -63,12 +35,6 @@ pub fn Table.spread(self, counts: [Int]) -> Spread fails FigureError {
         result.splits[source].remainder == 0
       }
     }
-  }
-
-  // Nobody is lost or counted twice on the whole map, either.
-  claim if succeeds {
-    result.totals.sum(total => total else 0) + result.splits.sum(split => split.remainder)
-      == counts.sum()
   }
 
   @check_size(counts.size)
@@ -139,27 +105,4 @@ fn add_up(splits: [Split], target_count: Size) -> List<Int?> {
   }
 
   totals
-}
-
-spec fn Split.given(self) -> Int { @shares.sum(share => share.count) }
-
-spec fn Split.given_to(self, target: Int) -> Int {
-  @shares.sum(share => if share.target == target { share.count } else { 0 })
-}
-
-spec fn Split.accounts_for(self, count: Int) -> Bool { @given() + @remainder == count }
-
-spec fn Split.is_fair(self, row: Row, count: Int) -> Bool {
-  whole = row.overlaps.sum(overlap => overlap.weight) + row.uncovered_weight
-  @shares.size == row.overlaps.size
-    and is_within_one(@remainder, count, row.uncovered_weight, whole)
-    and every at in 0..@shares.size {
-      @shares[at].target == row.overlaps[at].target
-        and is_within_one(@shares[at].count, count, row.overlaps[at].weight, whole)
-    }
-}
-
-// True if a part is less than one unit from `count * weight / whole`.
-spec fn is_within_one(part: Int, count: Int, weight: Int, whole: Int) -> Bool {
-  (part - 1) * whole < count * weight < (part + 1) * whole
 }

@@ -1,6 +1,6 @@
 // The sparse table of overlaps between sources and targets.
 
-part averages, balanced, counts, fairness, majorities, slivers
+part averages, balanced, counts, fairness, majorities, promises, slivers
 
 import ./flows { Flow, round_flows, unit }
 import ./geometry/area { Area }
@@ -8,11 +8,8 @@ import ./regions {
   LevelError, Region, add_up_regions, are_regions_of, are_sound_levels, check_levels,
 }
 import ./survey { Survey, Surveyor }
+import ./weights { Whole, full_weight, is_within_one, weight_of }
 import ./zone { Zone }
-
-// As measured, a source's weights add up to about this, which keeps all the digits of its areas.
-// Weights are whole numbers so that counts can be divided exactly.
-const full_weight = 1 << 52
 
 // It keeps no polygons, and can carry any number of figures from the sources to the targets.
 pub type Table {
@@ -77,12 +74,6 @@ fn Row.of_survey(survey: Survey, area: F64) -> Row {
   }
 
   Row { area, masked_area: survey.masked.real_value(), overlaps, uncovered_area, uncovered_weight }
-}
-
-fn weight_of(area: F64, total: F64) -> Size {
-  if area == 0.0 { return 0 }
-  scaled = (area / total * F64(full_weight)).round()
-  scaled.to_int(0, full_weight) else panic("a part is no larger than the sum of the parts")
 }
 
 pub fn Row.total_weight(self) -> Int {
