@@ -6,7 +6,7 @@ import rezone { Point, Polygon, Table, Zone }
 import ./both_spreads { expect_both_spreads }
 import ./drawing { Outline, Shape, placed, random_placements, random_star, solid }
 import ./shapes { box, box_corners, is_close }
-import ./strips { expect_row_agrees, measure_by_strips }
+import ./slow_model { expect_row_agrees, measure_by_strips }
 
 // Part of a circle around the middle of the map, or all of it.
 data Arc { edges: Int, turns: F64 }

@@ -4,7 +4,7 @@ import random
 import rezone { Point, Table }
 import ./drawing { Shape, placed, random_star, solid }
 import ./shapes { box, polygon }
-import ./strips { agrees, measure_by_strips }
+import ./slow_model { agrees, measure_by_strips }
 
 test "a vast target gets its share, and leaves its neighbor's alone" {
   far = each(1e3, 1e13, 1e100)

@@ -1,10 +1,10 @@
-// Compares what `spread`, `average` and `majority` return for whole maps with what the areas that
-// are measured in strips call for. Nothing that's expected here comes from a table.
+// Compares what `spread`, `average` and `majority` return for whole maps with what the slow
+// model's areas call for. Nothing that's expected here comes from a table.
 
 import random
 import rezone { Majority, Split, Spread, Table }
 import ./drawing { Shape, placed, random_placements, random_shape, random_star, random_tiling }
-import ./strips { Measured, expect_row_agrees, is_some_area, measure_by_strips }
+import ./slow_model { Measured, expect_row_agrees, is_some_area, measure_by_strips }
 
 data Drawing { sources: List<Shape>, targets: List<Shape>, mask: List<Shape> }
 

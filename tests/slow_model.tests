@@ -1,4 +1,4 @@
-// A slow way to measure area, which has no triangles and no clipping.
+// A slow way to measure area, in upright strips, which has no triangles and no clipping.
 
 import rezone { Point, Row }
 import ./drawing { Outline, Shape }

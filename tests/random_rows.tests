@@ -1,10 +1,10 @@
-// Compares one source's row with the areas that are measured in strips.
+// Compares one source's row with the areas that the slow model measures.
 
 import math { tau }
 import random
 import rezone { Point, Table, Zone }
 import ./drawing { Shape, moved, placed, random_placements, random_shape, random_star, solid }
-import ./strips { agrees, expect_row_agrees, measure_by_strips, turns_of }
+import ./slow_model { agrees, expect_row_agrees, measure_by_strips, turns_of }
 
 fn expect_table_agrees(edit rng: random.Rng, source: Shape, targets: [Shape], mask: [Shape]) {
   expected = measure_by_strips(source, targets, mask)
