@@ -4,26 +4,14 @@ import math { tau }
 import random
 import rezone { Point, Table, Zone }
 import ./drawing { Shape, moved, placed, random_placements, random_shape, random_star, solid }
-import ./slow_model { agrees, expect_row_agrees, measure_by_strips, turns_of }
-
-fn expect_table_agrees(edit rng: random.Rng, source: Shape, targets: [Shape], mask: [Shape]) {
-  expected = measure_by_strips(source, targets, mask)
-  for (angle, offset) in random_placements(edit rng) {
-    table = Table.measure(
-      placed([source], angle, offset),
-      placed(targets, angle, offset),
-      placed(mask, angle, offset),
-    )
-    expect_row_agrees(table.rows[0], expected)
-  }
-}
+import ./slow_model { agrees, expect_source_agrees, measure_by_strips, turns_of }
 
 test "a table agrees with areas that are measured in strips" (seed: u64) {
   var rng = random.new(seed)
   source = random_star(edit rng)
   targets = List.filled_by(rng.between(1, 4), _ => random_star(edit rng))
   mask = List.filled_by(rng.between(0, 2), _ => random_star(edit rng))
-  expect_table_agrees(edit rng, source, targets, mask)
+  expect_source_agrees(edit rng, source, targets, mask)
 }
 
 test "so does one of zones with holes, several parts and long outlines" (seed: u64) {
@@ -34,7 +22,7 @@ test "so does one of zones with holes, several parts and long outlines" (seed: u
 
   // Half of the time, the last target has all of the source's own borders.
   count = targets.size - rng.below(2)
-  expect_table_agrees(edit rng, source, targets[..count], mask)
+  expect_source_agrees(edit rng, source, targets[..count], mask)
 }
 
 test "borders that nearly coincide barely change an area" (seed: u64) {

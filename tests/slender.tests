@@ -6,7 +6,7 @@ import rezone { Point, Polygon, Table, Zone }
 import ./both_spreads { expect_both_spreads }
 import ./drawing { Outline, Shape, placed, random_placements, random_star, solid }
 import ./shapes { box, box_corners, is_close }
-import ./slow_model { expect_row_agrees, measure_by_strips }
+import ./slow_model { expect_source_agrees }
 
 // Part of a circle around the middle of the map, or all of it.
 data Arc { edges: Int, turns: F64 }
@@ -35,15 +35,7 @@ test "a road's row agrees with areas that are measured in strips" (seed: u64) {
   road = random_arc(edit rng).band(2, 2.01 + 0.2 * rng.float())
   targets = List.filled_by(rng.between(1, 4), _ => random_star(edit rng))
   mask = List.filled_by(rng.between(0, 2), _ => random_star(edit rng))
-  expected = measure_by_strips(road, targets, mask)
-  for (angle, offset) in random_placements(edit rng) {
-    table = Table.measure(
-      placed([road], angle, offset),
-      placed(targets, angle, offset),
-      placed(mask, angle, offset),
-    )
-    expect_row_agrees(table.rows[0], expected)
-  }
+  expect_source_agrees(edit rng, road, targets, mask)
 }
 
 test "a road overlaps the land on either side just if that reaches in past the limit" (seed: u64) {

@@ -1,7 +1,8 @@
 // A slow way to measure area, in upright strips, which has no triangles and no clipping.
 
-import rezone { Point, Row }
-import ./drawing { Outline, Shape }
+import random
+import rezone { Point, Row, Table }
+import ./drawing { Outline, Shape, placed, random_placements }
 
 type Edge = (Point, Point)
 
@@ -149,5 +150,18 @@ pub fn expect_row_agrees(row: Row, expected: Measured) {
     expect agrees(overlap.unmasked_area, expected.unmasked[overlap.target])
     fraction = F64(overlap.weight) / F64(row.total_weight())
     expect agrees(fraction * unmasked, expected.shares[overlap.target])
+  }
+}
+
+// Compares the package with the model on one source, as it's drawn and also turned and moved.
+pub fn expect_source_agrees(edit rng: random.Rng, source: Shape, targets: [Shape], mask: [Shape]) {
+  expected = measure_by_strips(source, targets, mask)
+  for (angle, offset) in random_placements(edit rng) {
+    table = Table.measure(
+      placed([source], angle, offset),
+      placed(targets, angle, offset),
+      placed(mask, angle, offset),
+    )
+    expect_row_agrees(table.rows[0], expected)
   }
 }
