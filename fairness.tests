@@ -1,10 +1,6 @@
 // Tries the balanced spread's checks on wrong answers, which the rounding never gives them.
 
-import ./geometry/plane { Point }
-
-fn strip(left: F64, right: F64) -> Zone {
-  Zone.rectangle(Point { x: left, y: 0 }, Point { x: right, y: 1 })
-}
+import ./tests/shapes { boxes_between, unit_squares }
 
 fn split_of(shares: [(Int, Int)], remainder: Int) -> Split {
   Split { shares: shares.map(((target, count)) => Share { target, count }), remainder }
@@ -12,7 +8,7 @@ fn split_of(shares: [(Int, Int)], remainder: Int) -> Split {
 
 test "the check of a split rejects a lost unit, an unfair part and a wrong target" {
   // The dues are 1, 1.5 and 1.5, and 4 outside.
-  table = Table.measure([strip(0, 8)], [strip(0, 1), strip(1, 2.5), strip(2.5, 4)])
+  table = Table.measure(boxes_between([0, 8]), boxes_between([0, 1, 2.5, 4]))
   row = table.rows[0]
   expect split_of([(0, 1), (1, 1), (2, 2)], 4).is_rounding_of(row, 8)
   expect not split_of([(0, 1), (1, 1), (2, 1)], 4).is_rounding_of(row, 8)
@@ -23,7 +19,7 @@ test "the check of a split rejects a lost unit, an unfair part and a wrong targe
 
 test "the check of totals rejects a target or a region that's a whole unit from its due" {
   // Each target is due a half, and each region 1.
-  table = Table.measure([strip(0, 4)], List.filled_by(4, at => strip(F64(at), F64(at + 1))))
+  table = Table.measure(boxes_between([0, 4]), unit_squares(4, 1))
   levels: List<List<Int>> = [[0, 0, 1, 1]]
   (given, is_fair) =
     each(([1, 0, 0, 1], true), ([2, -1, 0, 1], false), ([1, 1, 0, 1], false), ([1, 0, 0, 0], false))

@@ -2,8 +2,8 @@ import rezone { Table }
 import ./shapes { box, unit_squares }
 
 test "small counts add up to what each target is due, where `spread` skews them" {
-  strips = List.filled_by(1000, at => box(0, F64(at), 10, F64(at + 1)))
-  table = Table.measure(strips, [box(0, 0, 4, 1000), box(4, 0, 9, 1000)])
+  sources = List.filled_by(1000, at => box(0, F64(at), 10, F64(at + 1)))
+  table = Table.measure(sources, [box(0, 0, 4, 1000), box(4, 0, 9, 1000)])
   counts = List.filled(1000, 1)
   spread = table.spread_balanced(counts)
   expect spread.totals == [400, 500]
@@ -40,8 +40,8 @@ test "a due that's whole by true area stays whole, though its weight was rounded
 
 test "balancing gives nothing to a target that's only touched, or only met under the mask" {
   lake = box(0, 0, 1, 30)
-  strips = List.filled_by(30, at => box(0, F64(at), 4, F64(at + 1)))
-  table = Table.measure(strips, [lake, box(1, 0, 2, 30), box(4, 0, 5, 30)], [lake])
+  sources = List.filled_by(30, at => box(0, F64(at), 4, F64(at + 1)))
+  table = Table.measure(sources, [lake, box(1, 0, 2, 30), box(4, 0, 5, 30)], [lake])
   expect table.spread_balanced(List.filled(30, 1)).totals == [0, 10, none]
 }
 

@@ -1,29 +1,30 @@
 import rezone { Table, Zone }
-import ./shapes { box, is_close, polygon }
+import ./shapes { box, boxes_between, is_close, polygon }
 
 type Use = farm | forest | town
 
-fn strips() -> List<Zone> { [box(0, 0, 3, 1), box(3, 0, 7, 1), box(7, 0, 9, 1)] }
+fn three_sources() -> List<Zone> { boxes_between([0, 3, 7, 9]) }
 
 test "a category's sources are added together" {
-  winner = try Table.measure(strips(), [box(0, 0, 20, 1)]).majority([Use.farm, :town, :farm])[0]
+  winner =
+    try Table.measure(three_sources(), [box(0, 0, 20, 1)]).majority([Use.farm, :town, :farm])[0]
   expect winner.category == :farm and is_close(winner.share, 5.0 / 9.0)
 }
 
 test "the largest category wins, even with less than half" {
   names: List<Text> = ["red", "green", "blue"]
-  winner = try Table.measure(strips(), [box(0, 0, 9, 1)]).majority(names)[0]
+  winner = try Table.measure(three_sources(), [box(0, 0, 9, 1)]).majority(names)[0]
   expect winner.category == "green" and is_close(winner.share, 4.0 / 9.0)
 }
 
 test "masked ground has no say in a majority" {
-  table = Table.measure(strips(), [box(0, 0, 9, 1)], [box(3, 0, 6, 1)])
+  table = Table.measure(three_sources(), [box(0, 0, 9, 1)], [box(3, 0, 6, 1)])
   expect table.majority([Use.farm, :town, :forest])[0]?.category == :farm
 }
 
 test "a target has no majority if it only touches the sources, or is masked" {
   lake = box(1, 0, 2, 1)
-  table = Table.measure(strips(), [box(0, 1, 9, 2), lake], [lake])
+  table = Table.measure(three_sources(), [box(0, 1, 9, 2), lake], [lake])
   expect table.majority(["a", "b", "c"]).all(winner => winner is none)
 }
 
@@ -42,7 +43,7 @@ test "a tie goes to the earlier source, whatever the rounding" {
 }
 
 test "there has to be a category for each source" {
-  expect Table.measure(strips(), []).majority([Use.farm]) fails :wrong_size(1, 3)
+  expect Table.measure(three_sources(), []).majority([Use.farm]) fails :wrong_size(1, 3)
 }
 
 test "a lead wins just if it's more than rounding could explain" {

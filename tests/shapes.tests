@@ -14,6 +14,11 @@ pub fn box(left: F64, bottom: F64, right: F64, top: F64) -> Zone {
   Zone.rectangle(Point { x: left, y: bottom }, Point { x: right, y: top })
 }
 
+// Zones of height 1, side by side between these borders.
+pub fn boxes_between(borders: [F64]) -> List<Zone> {
+  List.filled_by(borders.size - 1, at => box(borders[at], 0, borders[at + 1], 1))
+}
+
 // Unit squares from the origin, row by row.
 pub fn unit_squares(across: Int, up: Int) -> List<Zone> {
   List.filled_by(across * up, at => {

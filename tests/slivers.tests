@@ -2,12 +2,7 @@ import random
 import rezone { MinimumError, Point, Region, Table, Zone }
 import ./both_spreads { expect_both_spreads }
 import ./drawing { moved, placed, random_star, random_tiling }
-import ./shapes { box, is_close, unit_squares }
-
-// Zones of height 1, side by side between these borders.
-fn strips(borders: [F64]) -> List<Zone> {
-  List.filled_by(borders.size - 1, at => box(borders[at], 0, borders[at + 1], 1))
-}
+import ./shapes { box, boxes_between, is_close, unit_squares }
 
 test "an overlap is a sliver just if it's less than the minimum, and the first table keeps it" {
   table = Table.measure([box(0, 0, 64, 8)], [box(0, 0, 63, 8), box(63, 0, 128, 8)])
@@ -18,7 +13,7 @@ test "an overlap is a sliver just if it's less than the minimum, and the first t
 }
 
 test "a sliver's due goes to the other targets, and none of it to the remainder" {
-  table = Table.measure(strips([0, 100]), strips([0, 48, 72, 75])).without_slivers(5)
+  table = Table.measure(boxes_between([0, 100]), boxes_between([0, 48, 72, 75])).without_slivers(5)
   expect_both_spreads(table, 1000, [500, 250, none], 250)
   row = table.rows[0]
   expect row.overlaps.map(overlap => overlap.area.round_to(9)) == [48.0, 24.0]
@@ -28,25 +23,26 @@ test "a sliver's due goes to the other targets, and none of it to the remainder"
 
 test "slivers may be dropped twice, at the smaller minimum first or the larger" {
   (first, second) = each((5.0, 30.0), (30.0, 5.0))
-  table = Table.measure(strips([0, 100]), strips([0, 40, 60, 64]))
+  table = Table.measure(boxes_between([0, 100]), boxes_between([0, 40, 60, 64]))
   trimmed = table.without_slivers(first).without_slivers(second)
   expect_both_spreads(trimmed, 1000, [640, none, none], 360)
 }
 
 test "a sliver of uncovered ground goes to the targets" {
-  table = Table.measure(strips([0, 100]), strips([0, 66, 99])).without_slivers(2)
+  table = Table.measure(boxes_between([0, 100]), boxes_between([0, 66, 99])).without_slivers(2)
   expect_both_spreads(table, 900, [600, 300], 0)
   expect table.rows[0].uncovered_area == 0.0 and table.rows[0].uncovered_fraction() == 0.0
 }
 
 test "uncovered ground is judged all together, without what's masked" {
-  table = Table.measure(strips([0, 16]), strips([1, 9]), mask: strips([10, 16]))
+  table =
+    Table.measure(boxes_between([0, 16]), boxes_between([1, 9]), mask: boxes_between([10, 16]))
   expect_both_spreads(table.without_slivers(2), 100, [80], 20)
   expect_both_spreads(table.without_slivers(3), 100, [100], 0)
 }
 
 test "a sliver has no say in an average or a majority" {
-  first = Table.measure(strips([0, 10, 20, 30]), strips([1, 22, 30]))
+  first = Table.measure(boxes_between([0, 10, 20, 30]), boxes_between([1, 22, 30]))
   (table, mean, category, share) =
     each((first, 20.0, "A", 11.0 / 21.0), (first.without_slivers(3), 10.0, "B", 10.0 / 19.0))
   expect table.average([0, 19, 115]).map(average => average?.round_to(9)) == [mean, 115.0]
@@ -57,7 +53,8 @@ test "a sliver has no say in an average or a majority" {
 }
 
 test "an overlap's masked ground counts toward the minimum" {
-  table = Table.measure(strips([0, 20]), strips([0, 10, 20]), mask: strips([11, 20]))
+  table =
+    Table.measure(boxes_between([0, 20]), boxes_between([0, 10, 20]), mask: boxes_between([11, 20]))
   expect_both_spreads(table.without_slivers(2), 110, [100, 10], 0)
 }
 
@@ -72,22 +69,25 @@ test "a region that has only slivers has no data, however much they add up to" {
 }
 
 test "a source that has only slivers in the targets is all remainder" {
-  (source, uncovered) = each((strips([0, 2]), 0.0), (strips([0, 3]), 0.0), (strips([0, 8]), 6.0))
-  table = Table.measure(source, strips([0, 1, 2])).without_slivers(1.5)
+  (source, uncovered) =
+    each((boxes_between([0, 2]), 0.0), (boxes_between([0, 3]), 0.0), (boxes_between([0, 8]), 6.0))
+  table = Table.measure(source, boxes_between([0, 1, 2])).without_slivers(1.5)
   expect_both_spreads(table, 7, [none, none], 7)
   expect table.rows[0].uncovered_area == uncovered and table.rows[0].uncovered_fraction() == 1.0
   expect table.average([5]) == [none, none] and table.majority(["A"]) == [none, none]
 }
 
 test "a sliver's due never goes to a target that's wholly masked" {
-  table = Table.measure(strips([0, 16]), strips([0, 1, 4, 16]), mask: strips([4, 16]))
+  table = Table.measure(boxes_between([0, 16]), boxes_between([0, 1, 4, 16]), mask: boxes_between([
+    4, 16,
+  ]))
   expect_both_spreads(table.without_slivers(2), 8, [none, 8, 0], 0)
   expect_both_spreads(table.without_slivers(5), 8, [none, none, 0], 8)
 }
 
 test "targets that overlap each other share a sliver by their dues, and not by their areas" {
   // The dues are 8, 4 and 3, and 5 outside.
-  table = Table.measure(strips([0, 20]), strips([0, 12]) + strips([4, 12, 15]))
+  table = Table.measure(boxes_between([0, 20]), boxes_between([0, 12]) + boxes_between([4, 12, 15]))
   expect_both_spreads(table.without_slivers(4), 20, [10, 5, none], 5)
 }
 
