@@ -1,5 +1,6 @@
 import math { tau }
 import random
+import /tests/shapes { circle_corners }
 import ./plane { signed_area }
 import ./rounding { Rounding }
 
@@ -74,11 +75,7 @@ fn is_well_inside(spot: Point, corners: [Point]) -> Bool {
 }
 
 test "a round border is cut into a few small pieces for each of its edges" {
-  rim = List.filled_by(1001, at => {
-    angle = tau * F64(at) / 1000.0
-    Point { x: 2.0 + angle.cos(), y: 2.0 + angle.sin() }
-  })
-
+  rim = circle_corners(point(2, 2), 1, 1000)
   pieces = pieces_of(List.filled_by(1000, at => Segment { start: rim[at], end: rim[at + 1] }))
   expect pieces.size < 2000 and pieces.all(piece => piece.size < 20)
 }
@@ -98,12 +95,8 @@ test "borders that differ only by rounding make no more than a few pieces" (seed
 
 // Uneven cuts take off one edge at a time, which leaves a piece with a corner for each of them.
 test "a round border is cut evenly, however many zones share it" {
-  (copies, turn) = (each(1..=30), each(tau, tau / 2.0))
-  rim = List.filled_by(1001, at => {
-    angle = turn * F64(at) / 1000.0
-    Point { x: 2.0 + angle.cos(), y: 2.0 + angle.sin() }
-  })
-
+  (copies, turns) = (each(1..=30), each(1.0, 0.5))
+  rim = circle_corners(point(2, 2), 1, 1000, turns)
   borders =
     List.filled_by(1000 * copies, at => Segment { start: rim[at % 1000], end: rim[at % 1000 + 1] })
   expect pieces_of(borders).map(piece => piece.size).max() is some(most) and most < 20

@@ -1,7 +1,7 @@
 import math { tau }
 import rezone { Point, Table, Zone }
 import ./both_spreads { expect_both_spreads }
-import ./shapes { box, box_corners, is_close, on_grid, polygon }
+import ./shapes { box, box_corners, circle_corners, is_close, on_grid, origin, polygon }
 
 test "masked ground is left out of a target's weight, and of the uncovered part" {
   mask = [box(1, -1, 3, 2)]
@@ -33,13 +33,9 @@ test "an island in a masked lake isn't masked" {
 
 test "ground that's masked many times is only taken away once" {
   // Forty wedges make a disk, and each is drawn wide enough to overlap its neighbors.
-  rim = List.filled_by(40, at => Point {
-    x: (tau * F64(at) / 40.0).cos(),
-    y: (tau * F64(at) / 40.0).sin(),
-  })
-
+  rim = circle_corners(origin, 1, 40)
   wedges = List.filled_by(40, at => {
-    Zone.polygon([Point { x: 0, y: 0 }] + List.filled_by(9, step => rim[(at + step) % 40]))
+    Zone.polygon([origin] + List.filled_by(9, step => rim[(at + step) % 40]))
   })
 
   row = Table.measure([box(-2, -2, 2, 2)], [], wedges).rows[0]

@@ -1,5 +1,6 @@
 // Short ways to write zones in tests.
 
+import math { tau }
 import rezone { Point, Zone }
 
 pub fn points(pairs: [(F64, F64)]) -> List<Point> { pairs.map(((x, y)) => Point { x, y }) }
@@ -24,6 +25,17 @@ pub fn unit_squares(across: Int, up: Int) -> List<Zone> {
   List.filled_by(across * up, at => {
     (x, y) = (F64(at % across), F64(at / across))
     box(x, y, x + 1.0, y + 1.0)
+  })
+}
+
+pub const origin = Point { x: 0, y: 0 }
+
+// The ends of equal edges along a circle, counterclockwise from due east. A whole turn ends with
+// exactly its first corner.
+pub fn circle_corners(center: Point, radius: F64, edges: Int, turns: F64 = 1.0) -> List<Point> {
+  List.filled_by(edges + 1, at => {
+    angle = tau * (turns * F64(at) / F64(edges)).floor_mod(1)
+    Point { x: center.x + radius * angle.cos(), y: center.y + radius * angle.sin() }
   })
 }
 

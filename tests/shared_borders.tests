@@ -4,7 +4,7 @@ import math { tau }
 import random
 import rezone { Point, Table, Zone }
 import ./drawing { placed, solid }
-import ./shapes { box_corners, on_grid, points }
+import ./shapes { box_corners, circle_corners, on_grid, origin, points }
 
 fn square() -> Zone { Zone.polygon(on_grid(box_corners(0, 0, 100, 100))) }
 
@@ -78,17 +78,11 @@ test "a thin overlap is found however many zones share a border through it" (see
   expect masked.rows[0].masked_area.is_near(8000, 100.0 * limit)
 }
 
-// Corners that are 1,000 from the origin, with this many steps to a whole turn.
-fn arc(corners: Int, steps: Int) -> List<Point> {
-  List.filled_by(corners, at => {
-    angle = tau * F64(at) / F64(steps)
-    Point { x: 1000.0 * angle.cos(), y: 1000.0 * angle.sin() }
-  })
-}
+fn smooth_disk() -> Zone { Zone.polygon(on_grid(circle_corners(origin, 1000, 20_000))) }
 
 test "seven copies of a smooth target divide its ground" {
   source = Zone.polygon(on_grid(box_corners(-2000, -2000, 2000, 2000)))
-  table = Table.measure([source], List.filled(7, Zone.polygon(on_grid(arc(20_000, 20_000)))))
+  table = Table.measure([source], List.filled(7, smooth_disk()))
   expect table.rows[0].overlaps.map(overlap => overlap.area.round_to(1))
     == List.filled(7, 3_141_592.6)
   for spread in [table.spread([16_000_000]), table.spread_balanced([16_000_000])] {
@@ -100,17 +94,15 @@ test "any number of copies of a smooth target each have the same overlap" {
   set_time_limit(120s)
   copies = each(1..=16)
   source = Zone.polygon(on_grid(box_corners(-2000, -2000, 2000, 2000)))
-  row = Table.measure(
-    [source],
-    List.filled(copies, Zone.polygon(on_grid(arc(20_000, 20_000)))),
-  ).rows[0]
+  row = Table.measure([source], List.filled(copies, smooth_disk())).rows[0]
   expect row.overlaps.map(overlap => overlap.area.round_to(1)) == List.filled(copies, 3_141_592.6)
 }
 
 test "seven different targets may share a smooth border" {
   source = Zone.polygon(on_grid(box_corners(-2000, 0, 2000, 2000)))
+  border = circle_corners(origin, 1000, 20_000, turns: 0.5)
   targets = List.filled_by(7, at => {
-    Zone.polygon(on_grid(arc(20_001, 40_000) + [Point { x: 0, y: -100.0 * F64(at + 1) }]))
+    Zone.polygon(on_grid(border + [Point { x: 0, y: -100.0 * F64(at + 1) }]))
   })
 
   row = Table.measure([source], targets).rows[0]

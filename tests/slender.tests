@@ -5,7 +5,7 @@ import random
 import rezone { Point, Polygon, Table, Zone }
 import ./both_spreads { expect_both_spreads }
 import ./drawing { Outline, Shape, placed, random_placements, random_star, solid }
-import ./shapes { box, box_corners, is_close }
+import ./shapes { box, box_corners, circle_corners, is_close }
 import ./slow_model { expect_source_agrees }
 
 // Part of a circle around the middle of the map, or all of it.
@@ -16,10 +16,7 @@ fn random_arc(edit rng: random.Rng) -> Arc {
 }
 
 fn Arc.at(self, radius: F64) -> Outline {
-  List.filled_by(@edges + 1, corner => {
-    angle = tau * (@turns * F64(corner) / F64(@edges)).floor_mod(1)
-    Point { x: 3.37 + radius * angle.cos(), y: 3.61 + radius * angle.sin() }
-  })
+  circle_corners(Point { x: 3.37, y: 3.61 }, radius, @edges, @turns)
 }
 
 fn Arc.band(self, inner: F64, outer: F64) -> Shape {
