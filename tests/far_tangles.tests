@@ -3,6 +3,7 @@
 import math { tau }
 import random
 import rezone { Point, Polygon, Table, Zone }
+import ./cell_model { cover_of, grid_side, random_polygons, sound_cover }
 import ./drawing { moved, placed, random_shape }
 import ./shapes { box, box_corners, points }
 
@@ -80,4 +81,63 @@ test "on the map, a small hole only touches a long, level edge by that edge's li
   outline = box_corners(-1e6, 0, 1e6, 1e6)
   expect Zone.polygon(outline, [box_corners(0, -0.6e-7, 10, 10)]) succeeds
   expect Zone.polygon(outline, [box_corners(0, -1.5e-7, 10, 10)]) fails :tangled(_)
+}
+
+// Where the grid's lines go along one axis. The outer ones may be far past the map.
+fn random_lines(edit rng: random.Rng) -> List<F64> {
+  start = [0.0, -15.0, 5e6][rng.below(3)]
+  ends =
+    List.filled_by(2, _ => if rng.chance(0.3) { 10.0 } else { F64(10).powi(rng.between(2, 99)) })
+  [start - ends[0], start, start + 10.0, start + 10.0 + ends[1]]
+}
+
+fn on_lines(corner: Point, xs: [F64], ys: [F64]) -> Point {
+  Point { x: xs[corner.x.to_int_clamped()], y: ys[corner.y.to_int_clamped()] }
+}
+
+fn stretched(polygons: List<Polygon>, xs: [F64], ys: [F64]) -> Zone {
+  moved(polygons, corner => on_lines(corner, xs, ys))
+}
+
+test "a sound zone has its cells' area when the grid's outer lines are far past the map" (
+  seed: u64,
+) {
+  var rng = random.new(seed)
+  for _ in 0..200 {
+    polygons = random_polygons(edit rng)
+    cover = sound_cover(polygons) else continue
+    (xs, ys) = (random_lines(edit rng), random_lines(edit rng))
+    var area = 0.0
+    for cell, count in cover {
+      (column, row) = (cell % grid_side, cell / grid_side)
+      area += F64(count) * (xs[column + 1] - xs[column]) * (ys[row + 1] - ys[row])
+    }
+
+    expect stretched(polygons, xs, ys).area().is_near(area, 1e-12 * area)
+  }
+}
+
+// Without one, a tangle can be the same figure as rounding on a map in very small units.
+fn has_coordinate_on_map(polygons: [Polygon], xs: [F64], ys: [F64]) -> Bool {
+  rings = polygons.flat_map(polygon => [polygon.outline] + polygon.holes)
+  rings
+    .filter(ring => cover_of(ring).any(count => count != 0))
+    .flat_map(ring => ring)
+    .any(corner => {
+      place = on_lines(corner, xs, ys)
+      0.0 < place.x.abs() <= 1e9 or 0.0 < place.y.abs() <= 1e9
+    })
+}
+
+test "the same zones are accepted when the grid's outer lines are far past the map" (seed: u64) {
+  var rng = random.new(seed)
+  for _ in 0..50 {
+    polygons = random_polygons(edit rng)
+    (xs, ys) = (random_lines(edit rng), random_lines(edit rng))
+    if sound_cover(polygons) is not none {
+      expect stretched(polygons, xs, ys) succeeds
+    } else if has_coordinate_on_map(polygons, xs, ys) {
+      expect stretched(polygons, xs, ys) fails :tangled(_)
+    }
+  }
 }
