@@ -3,15 +3,10 @@
 
 import random
 import rezone { Point, Table, Zone }
+import ./common { WrongAnswer, grid }
 
-data WrongAnswer { map: Text }
-
-fn square(left: F64, bottom: F64, side: F64) -> Zone {
-  Zone.rectangle(Point { x: left, y: bottom }, Point { x: left + side, y: bottom + side })
-}
-
-fn grid(side: Int, left: F64, bottom: F64) -> List<Zone> {
-  List.filled_by(side * side, at => square(left + F64(at % side), bottom + F64(at / side), 1))
+fn unit_grid(side: Int, left: F64, bottom: F64) -> List<Zone> {
+  grid(side, (x, y) => Point { x: left + x, y: bottom + y })
 }
 
 // Each level has half the regions of the one below, and they're scattered through the list.
@@ -54,13 +49,14 @@ fn is_balanced(excesses: [F64], levels: [List<Int>]) -> Bool {
 fn main() {
   size = Env.args().first()?.to_int() else 10_000
   side = size.isqrt() + 1
-  targets = grid(side, 0, 0)
-  shifted = Table.measure(grid(side, 0.3, 0.45), targets)
-  single = Table.measure([square(0, 0, F64(side))], targets)
+  targets = unit_grid(side, 0, 0)
+  shifted = Table.measure(unit_grid(side, 0.3, 0.45), targets)
+  whole_map = Zone.rectangle(Point { x: 0, y: 0 }, Point { x: F64(side), y: F64(side) })
+  single = Table.measure([whole_map], targets)
 
   var rng = random.new(2)
   shuffled = Table.measure(
-    rng.sample(grid(side, 0.3, 0.45), targets.size),
+    rng.sample(unit_grid(side, 0.3, 0.45), targets.size),
     rng.sample(targets, targets.size),
   )
   cases = targets.map(_ => rng.below(5))

@@ -4,20 +4,11 @@
 import math { tau }
 import random
 import rezone { Point, Table, Zone }
-
-data WrongAnswer { map: Text }
+import ./common { WrongAnswer, grid }
 
 // Squares that tile -1 to 1, turned by an angle.
-fn grid(side: Int, angle: F64) -> List<Zone> {
-  List.filled_by(side * side, cell => {
-    corners = [(0, 0), (1, 0), (1, 1), (0, 1)].map(((right, up)) => {
-      x = F64(cell % side + right) / F64(side) * 2.0 - 1.0
-      y = F64(cell / side + up) / F64(side) * 2.0 - 1.0
-      turned(x, y, angle)
-    })
-
-    Zone.polygon(corners)
-  })
+fn turned_grid(side: Int, angle: F64) -> List<Zone> {
+  grid(side, (x, y) => turned(x / F64(side) * 2.0 - 1.0, y / F64(side) * 2.0 - 1.0, angle))
 }
 
 fn turned(x: F64, y: F64, angle: F64) -> Point {
@@ -45,7 +36,7 @@ fn circle(corners: Int, radius: F64) -> List<Point> {
 
 fn disk(corners: Int) -> Zone { Zone.polygon(circle(corners, 0.6)) }
 
-// Like contours. Each band's triangles cover all the bands inside it.
+// Like contours. Each band's box holds all the bands inside it.
 fn nested_bands(count: Int) -> List<Zone> {
   List.filled_by(count, at => Zone.polygon(circle(64, F64(at + 2)), [circle(64, F64(at + 1))]))
 }
@@ -117,7 +108,7 @@ fn main() {
   size = Env.args().first()?.to_int() else 10_000
   side = size.isqrt()
   start = Clock.monotonic()
-  (squares, slanted, coarse) = (grid(side, 0.0), grid(side, 0.3), grid(30, 0.3))
+  (squares, slanted, coarse) = (turned_grid(side, 0), turned_grid(side, 0.3), turned_grid(30, 0.3))
   (shore, other_shore, round) = (island(size, 0.6, 1), island(size, 0.6, 2), disk(size))
   (teeth, ponds) = (comb(size / 100), marsh(side / 2))
   bands = nested_bands(side / 8)

@@ -3,8 +3,8 @@
 
 import math { tau }
 import rezone { Point, Polygon, Table, Zone }
+import ./common { WrongAnswer, grid }
 
-data WrongAnswer { map: Text }
 data TooSlow { map: Text }
 
 // They take about as long as each other. This leaves room for a busy machine.
@@ -93,11 +93,7 @@ fn check_forty_bends(squares: [Zone]) {
 }
 
 fn main() {
-  squares = List.filled_by(1_000_000, at => {
-    (x, y) = (50.0 * F64(at % 1000), 50.0 * F64(at / 1000))
-    Zone.rectangle(on_grid(x, y), on_grid(x + 50.0, y + 50.0))
-  })
-
+  squares = grid(1000, (x, y) => on_grid(50.0 * x, 50.0 * y))
   check_forty_bends(squares)
 
   count = Env.args().first()?.to_int() else 100
