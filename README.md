@@ -1,8 +1,13 @@
 # rezone
 
-A Stet package that measures how two sets of polygons overlap, and carries counts, rates and categories from one set to the other by area. Use it to report district figures by grid square or sales region without losing anybody.
+This Stet package measures how two sets of polygons overlap, and carries counts, rates and categories from one set to the other by area. Use it to report district figures by grid square or sales region without losing anybody.
 
-Add it to your project with `stet add PATH/TO/THIS/FOLDER geo/rezone`.
+It's proved that `spread` loses nobody and counts nobody twice. The measuring of areas is only tested. "What's proved" and "What's only tested", at the end, give the details.
+
+## Getting started
+The zones that you have figures for are the *sources*, and those that you want figures for are the *targets*. You measure their overlaps once, and then use that table for each figure. The part of a source's count that goes to no target is its *remainder*.
+
+Add the package to your project with `stet add PATH/TO/THIS/FOLDER geo/rezone`. Then save this program as example.stet, and run it with `stet run example.stet`.
 
 ```stet
 import geo/rezone { Point, Table, Zone }
@@ -22,7 +27,40 @@ fn main() {
 }
 ```
 
-That prints `400 people`, `no data` and `400 outside`. demo/main.stet goes on to a mask, an average and a majority.
+That prints `400 people`, `no data` and `400 outside`. Half of the district is in the first square, and the second square only touches it. In this folder, `stet run demo/main.stet` goes on to a mask, an average and a majority.
+
+## Before you use your own map
+- **Project longitudes and latitudes first,** with a projection that keeps areas, since coordinates are taken to be flat. Any ordinary unit will do.
+- **No data isn't zero.** A target that overlaps no source, or only touches one, gets `none`.
+- **Layers that were drawn separately leave slivers** along their borders. Those are real overlaps until you drop them, as "Dropping slivers" shows.
+- **Use the balanced spread for small counts.** `spread` rounds by largest remainder, one source at a time, so its errors can add up.
+- **Draw zones just past the map,** even one that stands for "the rest of the world". One that's drawn much further can hide small overlaps, as "Limits" explains.
+- **Targets may overlap each other,** and then divide the count on their common ground equally.
+- **Nothing is put under the mask,** which lists places that are known to be empty. A target that meets sources only there has a count of 0, but no average or majority. The count of a wholly masked source is all remainder.
+
+## Calls
+Sources and targets are known by their positions in the lists that you pass. Each list of figures has one item for each source, and each answer has one for each target, which is `none` for no data.
+
+| Call | What it does |
+|-|-|
+| `Zone.polygon(outline, holes)`, `Zone.rectangle(corner, opposite)`, `Zone.of_parts(polygons)` | Makes a zone. Holes are optional. Rings may run either way, and may be closed or not. |
+| `Table.measure(sources, targets, mask)` | Measures every overlap, once. The mask is an optional list of zones that are known to be empty. |
+| `table.without_slivers(minimum_area)` | Makes a new table without the overlaps and uncovered ground that are smaller than the minimum. |
+| `table.spread(counts)` | Divides whole counts by unmasked area. `totals` has each target's count, and `splits` has each source's `shares` and `remainder`. |
+| `table.spread_balanced(counts)` | Like `spread`, but rounds all the sources together. |
+| `table.spread_balanced_by(counts, levels)` | Balances regions too. Beside `totals` and `splits`, `regions[level]` has each region's `label` and `total`. |
+| `table.average(rates)` | Gives each target its sources' mean rate, weighted by unmasked area. Ground that no source covers doesn't count. |
+| `table.majority(categories)` | Gives each target the `category` with the most unmasked area, and its `share`. A category is of any type that can be a Map's key. |
+| `table.rows[source]` | The source's `overlaps`, `area`, `masked_area`, `uncovered_area` and `uncovered_fraction()`. |
+
+### What's refused
+A zone fails with a `ZoneError`, which gives the place, if its rings cross or overlap, a hole isn't inside its own outline, or a coordinate isn't a number from -1e100 to 1e100.
+
+Figures fail with a `FigureError` if there's not one for each source, a count is negative, the counts' total doesn't fit an Int, or a rate isn't finite.
+
+A minimum area fails with a `MinimumError`, which is `:not_finite` if it's infinite or not a number, and otherwise `:negative` if it's below 0.
+
+Levels are checked after the counts, and fail with a `LevelError`. It's `:wrong_size(level)` for the first level that hasn't one label for each target. Otherwise it's `:not_nested(level, target)` for the lowest level that has a region divided at the next, with the first target whose next label differs from that of an earlier one in its region. Positions count from 0.
 
 ## Which spread to choose
 A share's *due* is what it would get before rounding, and a sum's is the sum of the dues. Both spreads round each share up or down, and lose nobody.
@@ -103,48 +141,39 @@ The minimum is in the map's square units, such as square meters. It should be ab
 
 Areas are floats, so don't pick a minimum that's exactly the area of an overlap that you want to keep.
 
-## Calls
-Sources and targets are known by their positions in the lists that you pass. Each list of figures has one item for each source, and each answer has one for each target, which is `none` for no data.
+## Limits
+### Thin overlaps
+Touching allows for rounding. An overlap or a gap that's thinner than about 1e-13 of the coordinates' size counts as none. That's around a micrometer on a national grid.
+- The size is that of the source's coordinates, or of a target's or mask's edge that meets the source, if those are larger. Such an edge widens the limit for all of that source's overlaps, but to no more than 1e-7 of the square root of its area, which is 1 mm for a district that's 10 km square. So a target or a mask may be drawn out to 1e100. The price is that a plot whose corners were computed along a border some 1e10 times its own width can overlap it by their rounding.
+- A source shouldn't be drawn far out, though it isn't refused. If its coordinates are some 1e13 times a target's width, that target gets no data from it, even from wholly inside.
+- Touching is judged on a source's whole overlap with a target. A speck can be missed if the two also share a long border, or the target lies in a bay or a hole of the source. On a national grid, that's about 10 cm square for 10 km of straight border, 50 cm for 30 km of rough shore, and 5 m for 6,000 km of it. Other targets' borders don't add to that, however many of them run through the overlap.
+- A speck of unmasked ground can be missed in the same way, if the mask follows the source's border. If the source has no other, its whole count is remainder.
+- A far-off edge and a long border multiply, since the edge widens the allowance along all of a source's shared border. With a mask drawn out to 1e12, a source 400 km square lost an enclave 150 m square. A rough island 600 km across lost one 500 m square in the same way.
+- Beside a slender source, such as a road, a hairline overlap along one short edge is now and then missed. That has been seen at up to ten times the limit for touching, on edges up to 4 m long on a national grid, and never at a hundred times.
 
-| Call | What it does |
-|-|-|
-| `Zone.polygon(outline, holes)`, `Zone.rectangle(corner, opposite)`, `Zone.of_parts(polygons)` | Makes a zone. Holes are optional. Rings may run either way, and may be closed or not. |
-| `Table.measure(sources, targets, mask)` | Measures every overlap, once. The mask is an optional list of zones that are known to be empty. |
-| `table.without_slivers(minimum_area)` | Makes a new table without the overlaps and uncovered ground that are smaller than the minimum. |
-| `table.spread(counts)` | Divides whole counts by unmasked area. `totals` has each target's count, and `splits` has each source's `shares` and `remainder`. |
-| `table.spread_balanced(counts)` | Like `spread`, but rounds all the sources together. |
-| `table.spread_balanced_by(counts, levels)` | Balances regions too. Beside `totals` and `splits`, `regions[level]` has each region's `label` and `total`. |
-| `table.average(rates)` | Gives each target its sources' mean rate, weighted by unmasked area. Ground that no source covers doesn't count. |
-| `table.majority(categories)` | Gives each target the `category` with the most unmasked area, and its `share`. A category is of any type that can be a Map's key. |
-| `table.rows[source]` | The source's `overlaps`, `area`, `masked_area`, `uncovered_area` and `uncovered_fraction()`. |
+### Tangles
+A tangle is a place where a zone's rings cross or overlap. It's judged by the coordinates where it is, so one on the map is refused however far the rest of its zone reaches. The map is taken to end at 1e9.
+- Rings that themselves reach far may overlap there by up to about 1e-4 and still count as touching. Beside a slanted edge that's drawn out past 1e12, they may overlap by the rounding of its ends, which is 0.02 at 1e14, and is never taken for more than about 1.
+- A zone that reaches past about 1e24, and whose coordinates are all 0 or past 1e9, is taken for a map in very small units.
+- A map in units so small that it reaches past 1e9 may be refused for rounding that falls at the origin.
 
-A zone fails with a `ZoneError`, which gives the place, if its rings cross or overlap, a hole isn't inside its own outline, or a coordinate isn't a number from -1e100 to 1e100. Figures fail with a `FigureError` if there's not one for each source, a count is negative, the counts' total doesn't fit an Int, or a rate isn't finite. A minimum area fails with a `MinimumError`, which is `:not_finite` if it's infinite or not a number, and otherwise `:negative` if it's below 0.
+### Precision
+- No zone should be narrower than 1e-140, where its areas are too small for floats.
+- Dues come from the table's weights, in both spreads. They can differ from the dues by true area by more than a billionth once a count is in the millions, or sooner on small plots far from the origin.
+- Areas are floats, so a count with more digits than they have (15 at best) is conserved, but may be more than a unit from its share by true area. A 300 m plot on a national grid has about 11.
+- A narrow majority can count as a tie, since the allowance for rounding adds up over sources. Among a million 1 m squares on a national grid, a lead of two squares is a tie.
 
-Levels are checked after the counts, and fail with a `LevelError`. It's `:wrong_size(level)` for the first level that hasn't one label for each target. Otherwise it's `:not_nested(level, target)` for the lowest level that has a region divided at the next, with the first target whose next label differs from that of an earlier one in its region. Positions count from 0.
+### Speed
+On one core, measuring a million squares against a million others takes about 6 s, and two shores of a million corners each take 1 to 3 s. Thousands of long, slanted edges side by side are much slower: a comb with 10,000 teeth takes about 40 s as a target. Measuring 125 contour bands against themselves takes under 1 s. Dropping slivers from the million squares takes about 0.1 s. bench/main.stet times these, given the argument 1000000. Four hundred curved roads over a million squares take about 4 s, whole or in parts, which bench/roads.stet times, given the argument 400.
 
-## What to expect
-- **Coordinates are flat.** Project longitudes and latitudes first, with a projection that keeps areas. Any unit will do, unless it makes a zone narrower than 1e-140, where its areas are too small for floats.
-- **Touching allows for rounding.** An overlap or a gap that's thinner than about 1e-13 of the coordinates' size counts as none. That's around a micrometer on a national grid. Wider slivers, as between layers that were drawn separately, are real overlaps until you drop them.
-  - The size is that of the source's coordinates, or of a target's or mask's edge that meets the source, if those are larger. Such an edge widens the limit for all of that source's overlaps, but to no more than 1e-7 of the square root of its area, which is 1 mm for a district that's 10 km square. So a target or a mask may be drawn out to 1e100.
-  - A source may not: draw "the rest of the world" just past the map. If its coordinates are some 1e13 times a target's width, that target gets no data from it.
-  - It's judged on a source's whole overlap with a target. A speck can be missed if the two also share a long border, or the target lies in a bay or a hole of the source. So can a speck of unmasked ground, if the mask follows the source's border. On a national grid, that's about 10 cm square for 10 km of straight border, 50 cm for 30 km of rough shore, and 5 m for 6,000 km of it.
-  - Those two effects multiply, since a far-off edge widens the allowance along all of a source's shared border. With a mask drawn out to 1e12, a source 400 km square lost an enclave 150 m square. **So draw zones just past the map.**
-  - Beside a slender source, such as a road, a hairline overlap along one short edge is now and then missed. That has been seen at up to ten times the limit for touching, on edges up to 4 m long on a national grid, and never at a hundred times.
-  - Other targets' borders don't add to it, however many of them run through the overlap.
-- **A tangle is judged by the coordinates where it is,** so one on the map is refused however far the rest of its zone reaches. The map is taken to end at 1e9.
-  - Rings that themselves reach far may overlap there by up to about 1e-4 and still count as touching. Beside a slanted edge that's drawn out past 1e12, they may overlap by the rounding of its ends, which is 0.02 at 1e14, and is never taken for more than about 1.
-  - A zone that reaches past about 1e24, and whose coordinates are all 0 or past 1e9, is taken for a map in very small units.
-- **`spread` rounds by largest remainder,** one source at a time.
-- **Dues come from the table's weights,** in both spreads. Areas are floats, so a count with more digits than they have (15 at best) is conserved, but may be more than a unit from its share by true area. A 300 m plot on a national grid has about 11.
-- **Targets may overlap each other,** and then divide the count on their common ground equally. But deeply overlapping targets or masks are slow: 2,000 catchments of radius 5 km, in a 20 km square, take nearly two minutes.
-- **A target that's wholly masked** has a count of 0 if it overlaps a source, but no average or majority. The count of a wholly masked source is all remainder.
+Deeply overlapping targets or masks are slow: 2,000 catchments of radius 5 km, in a 20 km square, take nearly two minutes. So are long, slanted zones side by side: 800 strips across 800 others take about 16 s.
+
+Balancing 100,000 squares over 100,000 others that each overlap four takes about 1 s, or 2 to 3 s with 20 levels. One source over 100,000 targets takes under 1 s. Half a million squares take 10 to 20 s and about 1 GB. bench/balanced.stet times these, given the argument 100000.
 
 ## How it works
 Each source is cut into signed triangles, which add up to it whatever its shape. Each triangle is clipped along the borders of the targets and the mask, and the pieces' signed areas are added up for each target. The table keeps those areas, and a whole-number weight for each, by which counts are divided. A slender source, such as a road, is cut into convex pieces first, so that its triangles stay inside it.
 
-On one core, measuring a million squares against a million others takes about 6 s, and two shores of a million corners each take 1 to 3 s. Thousands of long, slanted edges side by side are much slower: a comb with 10,000 teeth takes about 40 s as a target. Measuring 125 contour bands against themselves takes under 1 s. Dropping slivers from the million squares takes about 0.1 s. bench/main.stet times these, given the argument 1000000. Four hundred curved roads over a million squares take about 4 s, whole or in parts, which bench/roads.stet times, given the argument 400.
-
-The balanced spread treats the dues as flows in a network, from the sources through the targets to each running total. It rounds them a binary digit at a time, by sending amounts around cycles. Balancing 100,000 squares over 100,000 others that each overlap four takes about 1 s, or 2 to 3 s with 20 levels. One source over 100,000 targets takes under 1 s. Half a million squares take 10 to 20 s and about 1 GB. bench/balanced.stet times these, given the argument 100000.
+The balanced spread treats the dues as flows in a network, from the sources through the targets to each running total. It rounds them a binary digit at a time, by sending amounts around cycles.
 
 ## What's proved
 The proofs start from the table, and **don't show that it matches the polygons.** So below, an area or an overlap is one that the table lists, and a due is worked out from its *weights*, the whole numbers by which a source's count is divided. `Table.measure` is proved to give a row for each source and the right number of targets, but its measuring is only tested.
@@ -192,7 +221,7 @@ Majorities and regions are proved with Ints as the categories and labels. Other 
 - Which zones are refused, including those that reach far past the map.
 - That making zones, measuring, dropping slivers, balancing, `average` and `majority` don't panic.
 
-test/large_maps.sh checks the total areas, counts and dropped slivers of maps with 100,000 zones or corners, and test/large_balanced.sh checks balanced totals at that size. test/long_roads.sh checks that whole roads have the same overlaps as their parts, and take no more than five times as long.
+test/benchmarks.sh runs the programs in bench/. They check the total areas, counts, dropped slivers and balanced totals of maps with 100,000 zones or corners. They also check that whole roads have the same overlaps as their parts, and take no more than five times as long.
 
 ## What's checked at run time
 As a table is made, it's checked that its overlaps name only its own targets, and that their unmasked areas are finite.
